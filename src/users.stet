@@ -1,0 +1,51 @@
+// Users and their tokens, which the administrator manages.
+import codec
+import error
+import json { Json }
+import keys { Keys }
+import settings
+import server/auth
+import server/http { Created, Reply, Request, Response, Staff }
+import server/verbs { Verbs }
+import ./state { database, User, UserName }
+
+pub const administrator_role = 1
+
+pub fn add_routes(edit router: http.Router<Text>) { router.write("POST /users", add) }
+
+pub fn administrator_token() -> keys.Key {
+  token = Keys.get("ADMIN_TOKEN") else fail settings.invalid("ADMIN_TOKEN", "is required")
+  if not keys.has_min_size(token, 16) {
+    fail settings.invalid("ADMIN_TOKEN", "must be at least 16 bytes")
+  }
+
+  token
+}
+
+pub fn sign_in(request: http.SignInRequest, administrator: keys.Key) -> auth.SignIn<Text> {
+  verified = auth.verify_key("Administrator", request.bearer(), administrator) catch e {
+    return auth.key_unavailable(e)
+  }
+
+  if verified is not none { return auth.by_proof(verified, administrator_role) }
+
+  auth.by_hash(request.bearer(), hash => {
+    (name, _) =
+      database.state().users.find(it => it.token_hash, codec.hex(hash)) else return :unknown
+    :found(name, 0)
+  })
+}
+
+data Named is Json { name: UserName }
+
+fn add(caller: Staff<Text>, request: Request, new: Named) -> Response {
+  token = auth.new_token()
+  database.write(request, caller, (state, _) => {
+    if state.users.has(new.name) {
+      fail error.conflict("that name is taken", code: "name_taken")
+    }
+
+    state.users.insert(new.name, User { token_hash: codec.hex(token.hash) })
+    Created(new).respond().with_token("token", token)
+  })
+}
