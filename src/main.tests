@@ -35,3 +35,16 @@ test "only the administrator adds users, and their tokens outlast a crash" {
     expect admin().post("/users", `{"name":"Administrator"}`).status() == 400
   })
 }
+
+test "a token stops working once it's replaced or revoked" {
+  with_server(() => {
+    // A user who is signed in gets 403 from the administrator's routes, and anyone else gets 401.
+    first = new_user("ann")
+    second = as_user("ann").with_login(admin().post("/users/ann/token", ""))
+    expect first.post("/users/ann/token", "").status() == 401
+    expect second.post("/users/ann/token", "").status() == 403
+    expect admin().delete("/users/ann/token").status() == 204
+    expect second.post("/users/ann/token", "").status() == 401
+    expect admin().post("/users/nobody/token", "").status() == 404
+  })
+}

@@ -11,7 +11,11 @@ import ./state { database, User, UserName }
 
 pub const administrator_role = 1
 
-pub fn add_routes(edit router: http.Router<Text>) { router.write("POST /users", add) }
+pub fn add_routes(edit router: http.Router<Text>) {
+  router.write("POST /users", add)
+  router.write("POST /users/:name/token", replace_token)
+  router.write("DELETE /users/:name/token", revoke_token)
+}
 
 pub fn administrator_token() -> keys.Key {
   token = Keys.get("ADMIN_TOKEN") else fail settings.invalid("ADMIN_TOKEN", "is required")
@@ -47,5 +51,22 @@ fn add(caller: Staff<Text>, request: Request, new: Named) -> Response {
 
     state.users.insert(new.name, User { token_hash: codec.hex(token.hash) })
     Created(new).respond().with_token("token", token)
+  })
+}
+
+fn replace_token(caller: Staff<Text>, request: Request, name: UserName) -> Response {
+  token = auth.new_token()
+  database.write(request, caller, (state, _) => {
+    if not state.users.has(name) { fail error.not_found() }
+    state.users.put(name, User { token_hash: codec.hex(token.hash) })
+    Created(Named { name }).respond().with_token("token", token)
+  })
+}
+
+fn revoke_token(caller: Staff<Text>, request: Request, name: UserName) -> Response {
+  database.write(request, caller, (state, _) => {
+    if not state.users.has(name) { fail error.not_found() }
+    state.users.put(name, User { token_hash: none })
+    http.empty(204)
   })
 }
