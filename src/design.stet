@@ -1,0 +1,76 @@
+// A building's duct design: a network of nodes, joined by airflows.
+import json { Json }
+
+// Flows are exact, so whether a node balances never depends on rounding.
+pub type LitresPerSecond = Decimal(2)
+pub type Flow = LitresPerSecond where 0 <= it <= 1_000_000
+
+pub type Name = Text where 1 <= it.size <= 64
+pub type Note = Text where it.size <= 200
+
+pub const max_nodes = 5_000
+pub const max_airflows = 10_000
+
+// Any airflow may start or end here. It isn't a node, and doesn't have to balance.
+pub const outdoors = "outdoors"
+
+pub data Room { note: Note? }
+
+// A junction or a fan. The engineer groups these into branches, which are approved as a whole.
+pub data Ductwork { branch: Name, note: Note? }
+
+pub type Node = room(Room) | junction(Ductwork) | fan(Ductwork)
+pub Node is Json { tag = :member("kind") }
+
+pub type AirflowKind = supply | extract | transfer
+
+// Air always moves from `from` to `to`.
+pub data Airflow is Json { kind: AirflowKind, from: Name, to: Name, flow: Flow, note: Note? }
+
+pub type Nodes = Map<Name, Node> where it.size <= max_nodes
+pub type Airflows = Map<Name, Airflow> where it.size <= max_airflows
+
+// Everything that an approval can depend on, which includes the project's tolerance.
+pub data Design { tolerance: Flow, nodes: Nodes = Map(), airflows: Airflows = Map() }
+
+// Something that makes a design meaningless. `at` names a node, an airflow or a branch.
+pub data Fault is Json { at: Text, problem: Problem }
+
+pub type Problem = reserved_name | unknown_end | same_ends | wrong_kind
+
+// Air that doesn't balance isn't a fault, since an engineer may save unfinished work.
+pub fn Design.faults(self) -> List<Fault> {
+  var faults = List<Fault>()
+  if @nodes.has(outdoors) { faults.push(Fault { at: outdoors, problem: :reserved_name }) }
+
+  for name, airflow in @airflows {
+    if @problem_with(airflow) is some(problem) { faults.push(Fault { at: name, problem }) }
+  }
+
+  faults
+}
+
+fn Design.problem_with(self, airflow: Airflow) -> Problem? {
+  from = @place(airflow.from) else return :unknown_end
+  to = @place(airflow.to) else return :unknown_end
+  if airflow.from == airflow.to { return :same_ends }
+  if can_join(airflow.kind, from, to) { none } else { :wrong_kind }
+}
+
+type Place = outside | room | ductwork
+
+fn Design.place(self, name: Str) -> Place? {
+  if name == outdoors { return :outside }
+
+  match try @nodes.get(name) {
+    :room(_) => :room
+    :junction(_) | :fan(_) => :ductwork
+  }
+}
+
+table can_join(kind: AirflowKind, from: Place, to: Place) -> Bool {
+  :supply   | :outside or :ductwork | :ductwork or :room    => true
+  :extract  | :room or :ductwork    | :ductwork or :outside => true
+  :transfer | :room                 | :room                 => true
+  _         | _                     | _                     => false
+}

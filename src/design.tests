@@ -1,0 +1,40 @@
+import ./samples { airflow, flat, flat_with_flow, room }
+
+fn problem_of(kind: AirflowKind, from: Name, to: Name) -> Problem? {
+  var changed = flat()
+  changed.airflows["new"] = airflow(kind, from, to, 1)
+  changed.faults().first()?.problem
+}
+
+test "a design has no faults just for being out of balance" {
+  expect flat().faults() == []
+  expect flat_with_flow("door", 0).faults() == []
+}
+
+test "an airflow joins two different places that exist" {
+  expect problem_of(:supply, "riser", "attic") == :unknown_end
+  expect problem_of(:supply, "Riser", "study") == :unknown_end
+  expect problem_of(:transfer, "study", "study") == :same_ends
+  expect problem_of(:supply, "outdoors", "outdoors") == :same_ends
+}
+
+test "supply never leaves a room, extract never enters one, and transfer joins two" {
+  expect problem_of(:supply, "outdoors", "study") is none
+  expect problem_of(:supply, "study", each("riser", "bedroom")) == :wrong_kind
+  expect problem_of(:supply, "riser", "outdoors") == :wrong_kind
+  expect problem_of(:extract, "riser", "study") == :wrong_kind
+  expect problem_of(:extract, "outdoors", "riser") == :wrong_kind
+  expect problem_of(:transfer, "study", each("riser", "outdoors")) == :wrong_kind
+  expect problem_of(:transfer, "riser", "study") == :wrong_kind
+}
+
+test "no node is called outdoors" {
+  var changed = flat()
+  changed.nodes["outdoors"] = room()
+  expect changed.faults() == [Fault { at: "outdoors", problem: :reserved_name }]
+}
+
+test "a flow is never negative or rounded" {
+  expect json.try_decode<Flow>("12.25") == 12.25
+  expect json.try_decode<Flow>(each("-1", "0.001", "1000000.01", "1e400")) is none
+}
