@@ -1,0 +1,97 @@
+// Where a project's review stands: its latest revision, who has worked on it, and what's approved.
+import server/store
+import ./balance { Imbalance, is_accurate, is_balanced }
+import ./coverage { covers_node }
+import ./design { Design, Name }
+import ./pieces { Piece, builds_on, is_in }
+
+pub data Approval { by: Text, revision: Int, at: Moment }
+
+// Only this module can edit a Review. The design is stored apart from it, so that an approval
+// doesn't save the whole design again, and each method has to be given the latest one.
+pub type Review {
+  pub readonly revision: Int = 0,
+  pub readonly authors: Set<Text> = Set(),  // of any revision, and not just the latest
+  pub readonly approvals: Map<Piece, Approval> = Map(),
+}
+
+pub Review is store.Row
+
+pub fn Review.new() -> Review { Review {} }
+
+pub type Refusal =
+  | own_work
+  | outdated
+  | no_such_piece
+  | already_approved
+  | unbalanced(List<Imbalance>)
+  | waiting_for(List<Piece>)
+
+pub spec fn Review.may_approve(self, design: Design, piece: Piece, approval: Approval) -> Bool {
+  not @authors.has(approval.by)
+    and approval.revision == @revision
+    and is_in(design, piece)
+    and not @approvals.has(piece)
+    and (every node: Name {
+      if covers_node(design, piece, node) { is_balanced(design, node) }
+    })
+    and (every lower: Piece {
+      if builds_on(design, piece, lower) { @approvals.has(lower) }
+    })
+}
+
+// Returns why the piece can't be approved, or none if it now is.
+pub fn Review.approve(edit self, design: Design, piece: Piece, approval: Approval) -> Refusal? {
+  claim (result is none) == (old self).may_approve(design, piece, approval)
+  claim if result is not none { identical(self, old self) }
+  claim if result is none { @approvals.get(piece) == approval }
+  claim every other: Piece {
+    other == piece or @approvals.get(other) == (old @approvals).get(other)
+  }
+
+  claim @revision == old @revision and identical(@authors, old @authors)
+
+  // A refusal names every covered node that's out of balance, and no other, with its true figures.
+  claim if result is some(:unbalanced(found)) {
+    (every each in found {
+      covers_node(design, piece, each.node) and is_accurate(design, each)
+    })
+      and every node: Name {
+        if covers_node(design, piece, node) and not is_balanced(design, node) {
+          any each in found { each.node == node }
+        }
+      }
+  }
+
+  // No imbalance is hidden behind an approval that's missing.
+  claim if result is some(:waiting_for(_)) {
+    every node: Name {
+      if covers_node(design, piece, node) { is_balanced(design, node) }
+    }
+  }
+
+  if @authors.has(approval.by) { return :own_work }
+  if approval.revision != @revision { return :outdated }
+  if not pieces.pieces_of(design).has(piece) { return :no_such_piece }
+  if @approvals.has(piece) { return :already_approved }
+
+  imbalances = balance.imbalances(design, coverage.covered_nodes(design, piece))
+  if not imbalances.is_empty() { return :unbalanced(imbalances) }
+
+  missing = @missing_approvals(design, piece)
+  if not missing.is_empty() { return :waiting_for(missing) }
+
+  @approvals[piece] = approval
+  none
+}
+
+// Returns what the piece builds on directly that isn't approved.
+pub fn Review.missing_approvals(self, design: Design, piece: Piece) -> List<Piece> {
+  claim every lower: Piece {
+    result.has(lower) == (builds_on(design, piece, lower) and not @approvals.has(lower))
+  }
+
+  pieces.dependencies(design).filter_map(((upper, lower)) => {
+    if upper == piece and not @approvals.has(lower) { lower } else { none }
+  })
+}
