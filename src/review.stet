@@ -1,7 +1,8 @@
 // Where a project's review stands: its latest revision, who has worked on it, and what's approved.
 import server/store
 import ./balance { Imbalance, is_accurate, is_balanced }
-import ./coverage { covers_node }
+import ./changes { has_same_inputs }
+import ./coverage { covers, covers_node }
 import ./design { Design, Name }
 import ./pieces { Piece, builds_on, is_in }
 
@@ -94,4 +95,73 @@ pub fn Review.missing_approvals(self, design: Design, piece: Piece) -> List<Piec
   pieces.dependencies(design).filter_map(((upper, lower)) => {
     if upper == piece and not @approvals.has(lower) { lower } else { none }
   })
+}
+
+// `built_on` is the piece that took this one with it, or none if its own inputs changed.
+pub data Withdrawal { piece: Piece, built_on: Piece? }
+
+pub spec fn is_affected(before: Design, after: Design, piece: Piece) -> Bool {
+  any base: Piece {
+    covers(before, piece, base) and is_in(before, base) and not has_same_inputs(before, after, base)
+  }
+}
+
+// Moves on to the next revision, and withdraws the approvals that depended on what it changes.
+pub fn Review.revise(edit self, before: Design, after: Design, author: Str) -> List<Withdrawal> {
+  claim every piece: Piece {
+    @approvals.get(piece)
+      == if is_affected(before, after, piece) { none } else { (old @approvals).get(piece) }
+  }
+
+  claim lists_withdrawals(result, old self, self)
+  claim @revision == old @revision + 1
+  claim every user: Text {
+    @authors.has(user) == (user == author or (old @authors).has(user))
+  }
+
+  @revision += 1
+  @authors.add(author)
+  @withdraw(before, changes.changed_pieces(before, after))
+}
+
+// Withdraws the piece's approval, if it has one, and those that are built on it.
+pub fn Review.reject(edit self, design: Design, piece: Piece) -> List<Withdrawal> {
+  claim every other: Piece {
+    @approvals.get(other)
+      == if covers(design, other, piece) { none } else { (old @approvals).get(other) }
+  }
+
+  claim lists_withdrawals(result, old self, self)
+  claim @revision == old @revision and identical(@authors, old @authors)
+
+  @withdraw(design, Set.of([piece]))
+}
+
+fn Review.withdraw(edit self, design: Design, bases: Set<Piece>) -> List<Withdrawal> {
+  claim every piece: Piece {
+    @approvals.get(piece)
+      == if any base in bases { covers(design, piece, base) } {
+        none
+      } else {
+        (old @approvals).get(piece)
+      }
+  }
+
+  claim lists_withdrawals(result, old self, self)
+  claim @revision == old @revision and identical(@authors, old @authors)
+
+  affected = coverage.built_on(design, bases)
+  withdrawals = affected.filter_map((piece, trail) => {
+    if @approvals.has(piece) { Withdrawal { piece, built_on: trail.via } } else { none }
+  })
+
+  @approvals.retain((piece, _) => not affected.has(piece))
+  withdrawals
+}
+
+spec fn lists_withdrawals(withdrawals: [Withdrawal], before: Review, after: Review) -> Bool {
+  every piece: Piece {
+    (any each in withdrawals { each.piece == piece })
+      == (before.approvals.has(piece) and not after.approvals.has(piece))
+  }
 }

@@ -50,3 +50,39 @@ test "nobody approves their own work, or any revision but the latest" {
   stale = Approval { by: "rita", revision: each(0, 2), at: Moment.epoch() }
   expect review.approve(flat(), :room("study"), stale) == :outdated
 }
+
+fn Review.standing(self) -> List<Text> { @approvals.keys().map(piece => "{piece}") }
+
+test "a change to a room withdraws all that's built on it, and leaves the rest" {
+  var review = approved_flat()
+  withdrawn = review.revise(flat(), flat_with_flow("study-vent", 20.1), "bo")
+  expect review.standing() == ["room:bedroom", "room:bathroom", "branch:east", "branch:exhaust"]
+  expect withdrawn.has(Withdrawal { piece: :room("study"), built_on: none })
+  expect withdrawn.has(Withdrawal { piece: :branch("trunk"), built_on: :branch("west") })
+}
+
+test "a change to the trunk leaves the rooms and the smaller branches" {
+  var review = approved_flat()
+  _ = review.revise(flat(), flat_with_flow("intake", 50.1), "bo")
+  expect review.standing() == bottom_up[..6]
+}
+
+test "undoing a change doesn't bring an approval back" {
+  var review = approved_flat()
+  _ = review.revise(flat(), flat_with_flow("study-vent", 1), "bo")
+  expect review.revise(flat_with_flow("study-vent", 1), flat(), "bo") == []
+  expect not review.approvals.has(:room("study"))
+}
+
+test "a colleague's later revision doesn't let an author approve" {
+  var review = first_review()
+  _ = review.revise(flat_with_flow("study-vent", 1), flat(), "bo")
+  expect review.try_piece(flat(), "room:study", by: each("ann", "bo")) == :own_work
+}
+
+test "a rejection withdraws the piece and all that's built on it" {
+  var review = approved_flat()
+  expect review.reject(flat(), :branch("east")).size == 3
+  expect review.standing()
+    == ["room:bedroom", "room:bathroom", "room:study", "branch:west", "branch:exhaust"]
+}
