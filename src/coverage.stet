@@ -5,8 +5,11 @@ import ./search { Trail }
 
 // A piece covers itself and all that it builds on, however indirectly.
 pub spec fn covers(design: Design, upper: Piece, lower: Piece) -> Bool {
-  any steps: Int { covers_within(design, upper, lower, steps) }
+  any steps: Steps { covers_within(design, upper, lower, steps.count) }
 }
+
+// Unlike a plain Int in a quantifier, this count has no upper limit.
+spec data Steps { count: Int }
 
 spec fn covers_within(design: Design, upper: Piece, lower: Piece, steps: Int) -> Bool {
   upper == lower
@@ -31,14 +34,15 @@ fn covered_pieces(design: Design, piece: Piece) -> Map<Piece, Trail<Piece>> {
   claim every lower: Piece { result.has(lower) == covers(design, piece, lower) }
 
   found = search.reach(Set.of([piece]), dependencies(design))
-  prove every lower: Piece, steps: Int {
-    if covers_within(design, piece, lower, steps) { found.has(lower) }
+  prove every lower: Piece {
+    if covers(design, piece, lower) { found.has(lower) }
   } by {
-    downward_search_is_complete(design, found, piece, lower, steps)
+    covered_is_among(design, found, piece, lower)
   }
 
-  prove every lower, trail in found { covers_within(design, piece, lower, trail.steps) } by {
+  prove every lower, trail in found { covers(design, piece, lower) } by {
     downward_search_is_sound(design, found, piece, lower, trail.steps)
+    covers_after(design, piece, lower, Steps { count: trail.steps })
   }
 
   found
@@ -54,14 +58,14 @@ pub fn built_on(design: Design, bases: Set<Piece>) -> Map<Piece, Trail<Piece>> {
   upward = Set.of(dependencies(design).map(((upper, lower)) => (lower, upper)))
   prove every a: Piece, b: Piece { upward.has((b, a)) == builds_on(design, a, b) }
   found = search.reach(bases, upward)
-  prove every upper: Piece, base: Piece, steps: Int {
-    if bases.has(base) and covers_within(design, upper, base, steps) { found.has(upper) }
+  prove every upper: Piece, base: Piece, steps: Steps {
+    if bases.has(base) and covers_within(design, upper, base, steps.count) { found.has(upper) }
   } by {
-    upward_search_is_complete(design, found, upper, base, steps)
+    upward_search_is_complete(design, found, upper, base, steps.count)
   }
 
   prove every upper, trail in found {
-    any base in bases { covers_within(design, upper, base, trail.steps) }
+    any base in bases { covers(design, upper, base) }
   } by {
     upward_search_is_sound(design, found, bases, upper, trail.steps)
   }
@@ -69,11 +73,51 @@ pub fn built_on(design: Design, bases: Set<Piece>) -> Map<Piece, Trail<Piece>> {
   found
 }
 
+pub proof fn covers_itself(design: Design, piece: Piece) {
+  claim covers(design, piece, piece)
+
+  covers_after(design, piece, piece, Steps { count: 0 })
+}
+
+pub proof fn covers_through(design: Design, upper: Piece, middle: Piece, lower: Piece) {
+  claim if builds_on(design, upper, middle) and covers(design, middle, lower) {
+    covers(design, upper, lower)
+  }
+
+  prove every steps: Steps {
+    if builds_on(design, upper, middle) and covers_within(design, middle, lower, steps.count) {
+      covers(design, upper, lower)
+    }
+  } by {
+    prove covers_within(design, middle, lower, max(steps.count, 0))
+    covers_after(design, upper, lower, Steps { count: max(steps.count, 0) + 1 })
+  }
+}
+
+// A collection that has whatever its pieces build on directly has all that they cover.
+pub proof fn covered_is_among<V>(design: Design, among: Map<Piece, V>, upper: Piece, lower: Piece) {
+  require every a: Piece, b: Piece {
+    if builds_on(design, a, b) and among.has(a) { among.has(b) }
+  }
+
+  claim if among.has(upper) and covers(design, upper, lower) { among.has(lower) }
+
+  prove every steps: Steps {
+    if among.has(upper) and covers_within(design, upper, lower, steps.count) { among.has(lower) }
+  } by {
+    downward_search_is_complete(design, among, upper, lower, steps.count)
+  }
+}
+
+proof fn covers_after(design: Design, upper: Piece, lower: Piece, steps: Steps) {
+  claim if covers_within(design, upper, lower, steps.count) { covers(design, upper, lower) }
+}
+
 // The search only knows about single edges. These lemmas extend its claims to chains of any length.
 
-proof fn downward_search_is_complete(
+proof fn downward_search_is_complete<V>(
   design: Design,
-  found: Map<Piece, Trail<Piece>>,
+  found: Map<Piece, V>,
   upper: Piece,
   lower: Piece,
   steps: Int,
@@ -176,11 +220,16 @@ proof fn upward_search_is_sound(
   }
 
   require found.get(upper) is some(trail) and trail.steps == steps
-  claim any base in bases { covers_within(design, upper, base, steps) }
+  claim any base in bases { covers(design, upper, base) }
 
-  prove covers_within(design, upper, upper, steps)
+  covers_itself(design, upper)
 
   if steps > 0 and found.get(upper)?.via is some(via) {
     upward_search_is_sound(design, found, bases, via, steps - 1)
+    prove every base in bases {
+      if covers(design, via, base) { covers(design, upper, base) }
+    } by {
+      covers_through(design, upper, via, base)
+    }
   }
 }

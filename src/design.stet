@@ -38,8 +38,18 @@ pub data Fault is Json { at: Text, problem: Problem }
 
 pub type Problem = reserved_name | unknown_end | same_ends | wrong_kind
 
+// Whether each airflow runs between nodes of this design or the outdoors, so no air goes uncounted.
+pub spec fn Design.is_closed(self) -> Bool {
+  not @nodes.has(outdoors) and every _, airflow in @airflows {
+    (airflow.from == outdoors or @nodes.has(airflow.from))
+      and (airflow.to == outdoors or @nodes.has(airflow.to))
+  }
+}
+
 // Air that doesn't balance isn't a fault, since an engineer may save unfinished work.
 pub fn Design.faults(self) -> List<Fault> {
+  claim if result.is_empty() { @is_closed() }
+
   var faults = List<Fault>()
   if @nodes.has(outdoors) { faults.push(Fault { at: outdoors, problem: :reserved_name }) }
 

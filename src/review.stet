@@ -4,7 +4,7 @@ import ./balance { Imbalance, is_accurate, is_balanced }
 import ./changes { has_same_inputs }
 import ./coverage { covers, covers_node }
 import ./design { Design, Name }
-import ./pieces { Piece, builds_on, is_in }
+import ./pieces { Piece, builds_on, is_in, piece_at }
 
 pub data Approval { by: Text, revision: Int, at: Moment }
 
@@ -18,7 +18,39 @@ pub type Review {
 
 pub Review is store.Row
 
-pub fn Review.new() -> Review { Review {} }
+pub fn Review.new() -> Review {
+  claim every design: Design { result.is_sound(design) }
+
+  Review {}
+}
+
+// What every method keeps true of the latest design: an approved piece exists, its own nodes
+// balance, and all that it builds on is approved too.
+pub spec fn Review.is_sound(self, design: Design) -> Bool {
+  every piece: Piece {
+    if @approvals.has(piece) { @supports(design, piece) }
+  }
+}
+
+spec fn Review.supports(self, design: Design, piece: Piece) -> Bool {
+  is_in(design, piece)
+    and (every node: Name {
+      if piece_at(design, node) == piece { is_balanced(design, node) }
+    })
+    and (every lower: Piece {
+      if builds_on(design, piece, lower) { @approvals.has(lower) }
+    })
+}
+
+// So in a sound review, air balances at every node that any standing approval covers.
+pub proof fn approved_air_balances(review: Review, design: Design, piece: Piece, node: Name) {
+  require review.is_sound(design), review.approvals.has(piece), covers_node(design, piece, node)
+  claim is_balanced(design, node)
+
+  if piece_at(design, node) is some(owner) {
+    coverage.covered_is_among(design, review.approvals, piece, owner)
+  }
+}
 
 pub type Refusal =
   | own_work
@@ -44,6 +76,7 @@ pub spec fn Review.may_approve(self, design: Design, piece: Piece, approval: App
 // Returns why the piece can't be approved, or none if it now is.
 pub fn Review.approve(edit self, design: Design, piece: Piece, approval: Approval) -> Refusal? {
   claim (result is none) == (old self).may_approve(design, piece, approval)
+  claim if (old self).is_sound(design) { @is_sound(design) }
   claim if result is not none { identical(self, old self) }
   claim if result is none { @approvals.get(piece) == approval }
   claim every other: Piece {
@@ -82,6 +115,7 @@ pub fn Review.approve(edit self, design: Design, piece: Piece, approval: Approva
   missing = @missing_approvals(design, piece)
   if not missing.is_empty() { return :waiting_for(missing) }
 
+  proof coverage.covers_itself(design, piece)
   @approvals[piece] = approval
   none
 }
@@ -114,18 +148,80 @@ pub fn Review.revise(edit self, before: Design, after: Design, author: Str) -> L
   }
 
   claim lists_withdrawals(result, old self, self)
+  claim if (old self).is_sound(before) and before.is_closed() and after.is_closed() {
+    @is_sound(after)
+  }
+
   claim @revision == old @revision + 1
   claim every user: Text {
     @authors.has(user) == (user == author or (old @authors).has(user))
   }
 
+  spec was = self
   @revision += 1
   @authors.add(author)
-  @withdraw(before, changes.changed_pieces(before, after))
+  withdrawals = @withdraw(before, changes.changed_pieces(before, after))
+  prove every piece: Piece {
+    if was.is_sound(before) and before.is_closed() and after.is_closed() and @approvals.has(piece) {
+      @supports(after, piece)
+    }
+  } by {
+    unaffected_piece_is_supported(was, self, before, after, piece)
+  }
+
+  withdrawals
+}
+
+proof fn unaffected_piece_is_supported(
+  was: Review,
+  now: Review,
+  before: Design,
+  after: Design,
+  piece: Piece,
+) {
+  require was.is_sound(before), before.is_closed(), after.is_closed(), now.approvals.has(piece)
+  require every each: Piece {
+    now.approvals.has(each) == (was.approvals.has(each) and not is_affected(before, after, each))
+  }
+
+  claim now.supports(after, piece)
+
+  coverage.covers_itself(before, piece)
+  prove has_same_inputs(before, after, piece)
+  prove every lower: Piece, base: Piece {
+    if builds_on(before, piece, lower) and covers(before, lower, base) {
+      covers(before, piece, base)
+    }
+  } by {
+    coverage.covers_through(before, piece, lower, base)
+  }
+
+  prove every lower: Piece {
+    if builds_on(before, piece, lower) { now.approvals.has(lower) }
+  }
+
+  prove every lower: Piece {
+    if builds_on(before, piece, lower) { has_same_inputs(before, after, lower) }
+  } by {
+    coverage.covers_itself(before, lower)
+  }
+
+  prove every lower: Piece {
+    if builds_on(after, piece, lower) { builds_on(before, piece, lower) }
+  } by {
+    changes.same_inputs_keep_dependencies(before, after, piece, lower)
+  }
+
+  prove every node: Name {
+    if piece_at(after, node) == piece { is_balanced(after, node) }
+  } by {
+    changes.same_inputs_keep_balance(before, after, piece, node)
+  }
 }
 
 // Withdraws the piece's approval, if it has one, and those that are built on it.
 pub fn Review.reject(edit self, design: Design, piece: Piece) -> List<Withdrawal> {
+  claim if (old self).is_sound(design) { @is_sound(design) }
   claim every other: Piece {
     @approvals.get(other)
       == if covers(design, other, piece) { none } else { (old @approvals).get(other) }
@@ -133,6 +229,14 @@ pub fn Review.reject(edit self, design: Design, piece: Piece) -> List<Withdrawal
 
   claim lists_withdrawals(result, old self, self)
   claim @revision == old @revision and identical(@authors, old @authors)
+
+  prove every upper: Piece, lower: Piece {
+    if builds_on(design, upper, lower) and covers(design, lower, piece) {
+      covers(design, upper, piece)
+    }
+  } by {
+    coverage.covers_through(design, upper, lower, piece)
+  }
 
   @withdraw(design, Set.of([piece]))
 }
