@@ -7,11 +7,14 @@ import system
 import server/config
 import server/http
 import server/saved_state
-import ./state { database }
+import server/saved_state_disk
+import ./projects
+import ./state { administrator_role, database }
 import ./users
 
 fn add_routes(edit router: http.Router<Text>) {
   users.add_routes(edit router)
+  projects.add_routes(edit router)
   router.health("/healthz", () => true)
 }
 
@@ -20,11 +23,11 @@ fn main() {
   host = settings.host("HOST") else "127.0.0.1"
   port = settings.port("PORT") else 8080
   administrator = users.administrator_token()
-  http_config = http.Config { max_body: 65_536, staff_role: users.administrator_role }
+  http_config = http.Config { max_body: 65_536, staff_role: administrator_role }
 
   // Check the settings first, since opening the data may upgrade it, and that can't be undone.
   http_config.validate(host)
-  with saved_state.Store = database.open() {
+  with saved_state.Store = saved_state_disk.open(database) {
     cores.each(config.core_count(port), _ => {
       http.serve(
         host,

@@ -48,3 +48,52 @@ test "a token stops working once it's replaced or revoked" {
     expect admin().post("/users/nobody/token", "").status() == 404
   })
 }
+
+// A new project, with a member in each role. Their names begin with the project's.
+data Team { path: Text, engineer: TestClient, reviewer: TestClient, installer: TestClient }
+
+fn set_role(path: Str, name: Str, role: Str) {
+  expect admin().put("{path}/members/{name}", json.object().put("role", role).finish()).status()
+    == 204
+}
+
+fn new_member(path: Str, name: Str, role: Str) -> TestClient {
+  member = new_user(name)
+  set_role(path, name, role)
+  member
+}
+
+fn new_team(name: Str = "flat") -> Team {
+  id = admin().post("/projects", "\{\"name\":\"{name}\",\"tolerance\":0.5}").text_at("id")
+  path = "/projects/{id}"
+  Team {
+    path,
+    engineer: new_member(path, "{name}-engineer", "engineer"),
+    reviewer: new_member(path, "{name}-reviewer", "reviewer"),
+    installer: new_member(path, "{name}-installer", "installer"),
+  }
+}
+
+test "people see a project only while they're members of it" {
+  with_server(() => {
+    (flat, school) = (new_team("flat"), new_team("school"))
+    details = flat.installer.get(flat.path)
+    expect details.json_at("tolerance") == "0.50"
+    expect details.text_at("members.flat-reviewer") == "reviewer"
+    expect flat.installer.get("/projects").int_at("items.size") == 1
+    expect admin().get("/projects").int_at("items.size") == 2
+    expect school.engineer.get(flat.path).status() == 404
+
+    expect admin().delete("{flat.path}/members/flat-installer").status() == 204
+    expect flat.installer.get(flat.path).status() == 404
+    expect flat.installer.get("/projects").int_at("items.size") == 0
+  })
+}
+
+test "a member can't change their own role" {
+  with_server(() => {
+    team = new_team()
+    expect team.engineer.put("{team.path}/members/flat-engineer", `{"role":"reviewer"}`).status()
+      == 403
+  })
+}

@@ -2,6 +2,11 @@
 import error
 import server/saved_state { Tx }
 import server/store
+import ./design { Design }
+import ./review { Review }
+
+// The server library's role for whoever holds ADMIN_TOKEN. Every user has role 0.
+pub const administrator_role = 1
 
 const user_name_letters = ascii_set("abcdefghijklmnopqrstuvwxyz0123456789-_")
 
@@ -23,13 +28,40 @@ UserIndexes is store.Indexes<Text, User> {
   }
 }
 
+pub type Role = engineer | reviewer | installer
+
+pub data RoleIndexes { user: store.Index<Text> }
+
+RoleIndexes is store.Indexes<(Text, Text), Role> {
+  fn add_keys(edit self, key: (Text, Text), _role: Role) { @user.add(key.1) }
+}
+
+pub type ProjectName = Text where 1 <= it.size <= 200
+pub data Project { name: ProjectName, review: Review }
+
+// The design itself is in a table of its own, so that listing revisions doesn't read it.
+pub data Revision { by: Text, at: Moment }
+
+// A project's history only grows, so it's kept on disk.
 pub type State {
   pub users: store.Table<Text, User, store.InMemory, UserIndexes> = store.Table(),  // by name
+  pub projects: store.Table<Text, Project> = store.Table(),                         // by id
+
+  // By project and user.
+  pub roles: store.Table<(Text, Text), Role, store.InMemory, RoleIndexes> = store.Table(),
+
+  // By project and number.
+  pub revisions: store.Table<(Text, Int), Revision, store.OnDisk> = store.Table(),
+  pub designs: store.Table<(Text, Int), Design, store.OnDisk> = store.Table(),
 }
 
 pub State is store.Tables
 
 pub const database = saved_state.Database<State>.new()
+
+pub fn State.latest_design(self, id: Str, project: Project) -> Design {
+  @designs.get((id, project.review.revision)) else panic("every revision has a design")
+}
 
 pub State is saved_state.Stored {
   // Stops a write whose token was revoked while the request was under way.
@@ -40,11 +72,23 @@ pub State is saved_state.Stored {
 
   fn rules(before: State, after: State, edit tx: Tx) {
     // A new table won't compile until it's listed here.
-    State { users } = after
+    State { users, projects: _, roles, revisions, designs } = after
 
     // Work is credited by name, so a name has to mean the same person for good.
     users_stay = users.all_changes(before.users, (_, _, user) => user is not none)
     kept_users = tx.keeps_rule("a user is never removed", users_stay)
     proved require kept_users
+
+    same_people = users.all_changes(before.users, (_, _, _) => false)
+      and roles.all_changes(before.roles, (_, _, _) => false)
+    tx.guard_rule(
+      "only the administrator changes users and roles",
+      same_people or tx.role >= administrator_role,
+    )
+
+    history_stays = revisions.all_old_rows(before.revisions, _ => false)
+      and designs.all_old_rows(before.designs, _ => false)
+    kept_history = tx.keeps_rule("history is never rewritten", history_stays)
+    proved require kept_history
   }
 }

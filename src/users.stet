@@ -7,9 +7,7 @@ import settings
 import server/auth
 import server/http { Created, Reply, Request, Response, Staff }
 import server/verbs { Verbs }
-import ./state { database, User, UserName }
-
-pub const administrator_role = 1
+import ./state { administrator_role, database, User, UserName }
 
 pub fn add_routes(edit router: http.Router<Text>) {
   router.write("POST /users", add)
