@@ -36,7 +36,7 @@ pub data Design { tolerance: Flow, nodes: Nodes = Map(), airflows: Airflows = Ma
 // Something that makes a design meaningless. `at` names a node, an airflow or a branch.
 pub data Fault is Json { at: Text, problem: Problem }
 
-pub type Problem = reserved_name | unknown_end | same_ends | wrong_kind
+pub type Problem = reserved_name | unknown_end | same_ends | wrong_kind | circular_branches
 
 // Whether each airflow runs between nodes of this design or the outdoors, so no air goes uncounted.
 pub spec fn Design.is_closed(self) -> Bool {

@@ -9,12 +9,14 @@ import server/http
 import server/saved_state
 import server/saved_state_disk
 import ./projects
+import ./revisions
 import ./state { administrator_role, database }
 import ./users
 
 fn add_routes(edit router: http.Router<Text>) {
   users.add_routes(edit router)
   projects.add_routes(edit router)
+  revisions.add_routes(edit router)
   router.health("/healthz", () => true)
 }
 

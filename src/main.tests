@@ -1,6 +1,9 @@
 // These tests run the real server on a simulated network, disk and clock.
 import json
-import server/scenarios { TestClient, anonymous, as_user, kill, start }
+import tasks
+import server/scenarios { Reply, TestClient, anonymous, as_user, kill, start }
+import ./design { Design }
+import ./samples { airflow, flat, flat_with_flow }
 
 with scenarios
 
@@ -76,17 +79,17 @@ fn new_team(name: Str = "flat") -> Team {
 
 test "people see a project only while they're members of it" {
   with_server(() => {
-    (flat, school) = (new_team("flat"), new_team("school"))
-    details = flat.installer.get(flat.path)
+    (home, school) = (new_team("flat"), new_team("school"))
+    details = home.installer.get(home.path)
     expect details.json_at("tolerance") == "0.50"
     expect details.text_at("members.flat-reviewer") == "reviewer"
-    expect flat.installer.get("/projects").int_at("items.size") == 1
+    expect home.installer.get("/projects").int_at("items.size") == 1
     expect admin().get("/projects").int_at("items.size") == 2
-    expect school.engineer.get(flat.path).status() == 404
+    expect school.engineer.get(home.path).status() == 404
 
-    expect admin().delete("{flat.path}/members/flat-installer").status() == 204
-    expect flat.installer.get(flat.path).status() == 404
-    expect flat.installer.get("/projects").int_at("items.size") == 0
+    expect admin().delete("{home.path}/members/flat-installer").status() == 204
+    expect home.installer.get(home.path).status() == 404
+    expect home.installer.get("/projects").int_at("items.size") == 0
   })
 }
 
@@ -95,5 +98,81 @@ test "a member can't change their own role" {
     team = new_team()
     expect team.engineer.put("{team.path}/members/flat-engineer", `{"role":"reviewer"}`).status()
       == 403
+  })
+}
+
+fn Team.submit(self, design: Design, based_on: Int) -> Reply {
+  body = json.object()
+    .put("based_on", based_on)
+    .put("nodes", design.nodes)
+    .put("airflows", design.airflows)
+  @engineer.post("{@path}/revisions", body.finish())
+}
+
+test "every revision is kept, even one that doesn't balance" {
+  with_server(() => {
+    team = new_team()
+    expect team.submit(flat_with_flow("study-vent", 15), 0).json_at("imbalances")
+      == `[{"node":"study","air_in":20.00,"air_out":15.00,"difference":5.00}]`
+    expect team.submit(flat(), 1).int_at("revision") == 2
+    kill()
+    start([])
+
+    first = team.reviewer.get("{team.path}/revisions/1")
+    expect first.json_at("airflows.study-vent.flow") == "15.00"
+    expect first.text_at("by") == "flat-engineer"
+    expect team.reviewer.get("{team.path}/revisions/3").status() == 404
+    expect team.installer.get("{team.path}/revisions/1").status() == 403
+
+    page = team.reviewer.get("{team.path}/revisions?limit=2")
+    rest = team.reviewer.get("{team.path}/revisions?from={page.text_at("next")}")
+    expect page.int_at("items.size") == 2 and rest.int_at("items.0.revision") == 2
+  })
+}
+
+test "a new tolerance makes a revision, and an unchanged design doesn't" {
+  with_server(() => {
+    team = new_team()
+    expect team.submit(flat(), 0).status() == 201
+    again = team.submit(flat(), 1)
+    expect again.status() == 200 and again.int_at("revision") == 1
+    expect team.engineer.put("{team.path}/tolerance", `{"tolerance":9}`).status() == 403
+    expect admin().put("{team.path}/tolerance", `{"tolerance":9}`).int_at("revision") == 2
+    expect team.submit(flat_with_flow("study-vent", 15), 2).json_at("imbalances") == "[]"
+  })
+}
+
+test "a design with faults is refused, and isn't saved" {
+  with_server(() => {
+    team = new_team()
+    var broken = flat()
+    broken.airflows["stray"] = airflow(:supply, "riser", "attic", 1)
+    broken.airflows["back"] = airflow(:supply, "east-tee", "riser", 1)
+    refusal = team.submit(broken, 0)
+    expect refusal.status() == 422
+    expect refusal.json_at("faults.0") == `{"at":"stray","problem":"unknown_end"}`
+    expect refusal.text_at("faults.1.problem") == "circular_branches"
+
+    for nodes in [
+      `{"a":{"kind":"room"},"a":{"kind":"room"}}`,
+      `{"a":{"kind":"junction"}}`,
+      `{"a":{"kind":"room","branch":"east"}}`,
+      `{"":{"kind":"room"}}`,
+    ] {
+      body = `{"based_on":0,"airflows":{},"nodes":` + nodes + "}"
+      expect team.engineer.post("{team.path}/revisions", body).status() == 400
+    }
+
+    expect team.engineer.get(team.path).int_at("revision") == 0
+  })
+}
+
+test "when two revisions start from the same one, only one is saved" {
+  with_server(() => {
+    team = new_team()
+    designs = [flat(), flat_with_flow("door", 1)]
+    statuses =
+      simulate(only: [], () => tasks.map_index(2, i => team.submit(designs[i], 0).status()))
+    expect statuses.sorted() == [201, 409]
   })
 }

@@ -1,0 +1,115 @@
+// Saving and reading the revisions of a project's design.
+import error
+import json { Json }
+import server/http { Created, Reply, Request, Response, SignedIn, Staff }
+import server/saved_state { Tx }
+import server/verbs { Verbs }
+import ./access
+import ./balance { Imbalance }
+import ./design { Airflows, Design, Fault, Flow, Nodes }
+import ./paging { Page, PageQuery }
+import ./pieces
+import ./state { database, Project, Revision, State }
+
+pub fn add_routes(edit router: http.Router<Text>) {
+  router.with(http.Options { max_body: 8 << 20 }, group => {
+    group.write("POST /projects/:id/revisions", submit)
+  })
+
+  router.write("PUT /projects/:id/tolerance", set_tolerance)
+  router.read("GET /projects/:id/revisions", list)
+  router.read("GET /projects/:id/revisions/:number", show)
+}
+
+// `based_on` is the revision that the engineer started from, so nobody undoes a colleague's work
+// without having seen it.
+data Submission is Json { based_on: Int, nodes: Nodes, airflows: Airflows }
+data Invalid is Json { error: Text = "invalid_design", message: Text, faults: List<Fault> }
+
+fn submit(caller: SignedIn<Text>, request: Request, id: Str, sent: Submission) -> Response {
+  database.write(request, caller, (state, tx) => {
+    project = access.project(state, caller, id, :revise)
+    if sent.based_on != project.review.revision { fail outdated() }
+
+    current = state.latest_design(id, project)
+    next = Design { tolerance: current.tolerance, nodes: sent.nodes, airflows: sent.airflows }
+    faults = next.faults() + pieces.circular_branches(next)
+      .map(branch => { Fault { at: "{branch}", problem: :circular_branches } })
+
+    if not faults.is_empty() {
+      return http.json(422, json.encode(Invalid { message: "the design has faults", faults }))
+    }
+
+    save(edit state, edit tx, id, project, current, next)
+  })
+}
+
+pub fn outdated() -> error.Error {
+  error.conflict("that isn't the project's latest revision", code: "outdated_revision")
+}
+
+data NewTolerance is Json { tolerance: Flow }
+
+fn set_tolerance(caller: Staff<Text>, request: Request, id: Str, new: NewTolerance) -> Response {
+  database.write(request, caller, (state, tx) => {
+    project = error.found(state.projects.get(id))
+    current = state.latest_design(id, project)
+    save(edit state, edit tx, id, project, current, Design { ..current, tolerance: new.tolerance })
+  })
+}
+
+data Saved is Json { revision: Int, imbalances: List<Imbalance> }
+
+// A design that's the same as the current one makes no new revision, so it outdates nothing.
+fn save(
+  edit state: State,
+  edit tx: Tx,
+  id: Str,
+  take project: Project,
+  current: Design,
+  next: Design,
+) -> Response {
+  imbalances = balance.imbalances(next, next.nodes.keys())
+  if next == current {
+    return http.json_of(200, Saved { revision: project.review.revision, imbalances })
+  }
+
+  _ = project.review.revise(current, next, tx.user_id)
+  revision = project.review.revision
+  state.revisions.insert((id, revision), Revision { by: tx.user_id, at: tx.now })
+  state.designs.insert((id, revision), next)
+  state.projects.put(id, project)
+  Created(Saved { revision, imbalances }).respond()
+}
+
+data Listed is Json { revision: Int, by: Text, at: Moment }
+
+fn list(caller: SignedIn<Text>, request: Request, id: Str, query: PageQuery) -> Page<Listed> {
+  database.read(request, state => {
+    _ = access.project(state, caller, id, :read_work)
+    page = state.revisions.all().under(id).page(query.from, query.limit, ((_, revision), saved) => {
+      some(Listed { revision, by: saved.by, at: saved.at })
+    })
+
+    Page { items: page.items, next: page.next }
+  })
+}
+
+data Whole is Json {
+  revision: Int,
+  by: Text,
+  at: Moment,
+  tolerance: Flow,
+  nodes: Nodes,
+  airflows: Airflows,
+}
+
+fn show(caller: SignedIn<Text>, request: Request, id: Str, number: Int) -> Whole {
+  database.read(request, state => {
+    _ = access.project(state, caller, id, :read_work)
+    Revision { by, at } = error.found(state.revisions.get((id, number)))
+    Design { tolerance, nodes, airflows } =
+      state.designs.get((id, number)) else panic("every revision has a design")
+    Whole { revision: number, by, at, tolerance, nodes, airflows }
+  })
+}
