@@ -8,6 +8,7 @@ import server/config
 import server/http
 import server/saved_state
 import server/saved_state_disk
+import ./decisions
 import ./projects
 import ./revisions
 import ./state { administrator_role, database }
@@ -17,6 +18,7 @@ fn add_routes(edit router: http.Router<Text>) {
   users.add_routes(edit router)
   projects.add_routes(edit router)
   revisions.add_routes(edit router)
+  decisions.add_routes(edit router)
   router.health("/healthz", () => true)
 }
 

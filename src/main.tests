@@ -3,7 +3,7 @@ import json
 import tasks
 import server/scenarios { Reply, TestClient, anonymous, as_user, kill, start }
 import ./design { Design }
-import ./samples { airflow, flat, flat_with_flow }
+import ./samples { airflow, bottom_up, flat, flat_with_flow }
 
 with scenarios
 
@@ -174,5 +174,86 @@ test "when two revisions start from the same one, only one is saved" {
     statuses =
       simulate(only: [], () => tasks.map_index(2, i => team.submit(designs[i], 0).status()))
     expect statuses.sorted() == [201, 409]
+  })
+}
+
+fn Team.approve(self, piece: Str, revision: Int) -> Reply {
+  body = json.object().put("piece", piece).put("revision", revision)
+  @reviewer.post("{@path}/approvals", body.finish())
+}
+
+fn team_with_approved_flat() -> Team {
+  team = new_team()
+  expect team.submit(flat(), 0).status() == 201
+  for piece in bottom_up { expect team.approve(piece, 1).status() == 201 }
+  team
+}
+
+test "a refusal says where the air is out, and by how much" {
+  with_server(() => {
+    team = new_team()
+    _ = team.submit(flat_with_flow("study-vent", 22.25), 0)
+    refusal = team.approve("branch:trunk", 1)
+    expect refusal.status() == 409 and refusal.text_at("error") == "unbalanced"
+    expect refusal.json_at("tolerance") == "0.50"
+    expect refusal.json_at("imbalances")
+      == `[{"node":"study","air_in":20.00,"air_out":22.25,"difference":-2.25}]`
+    expect team.approve("branch:east", 1).json_at("waiting_for") == `["room:bedroom"]`
+    expect team.approve("room:attic", 1).text_at("error") == "no_such_piece"
+    expect team.reviewer.get("{team.path}/decisions").int_at("items.size") == 0
+  })
+}
+
+test "an engineer who becomes a reviewer still can't approve the design" {
+  with_server(() => {
+    team = new_team()
+    _ = team.submit(flat(), 0)
+    author = Team { ..team, reviewer: team.engineer }
+    expect author.approve("room:study", 1).text_at("error") == "wrong_role"
+
+    colleague = Team { ..team, engineer: new_member(team.path, "bo", "engineer") }
+    expect colleague.submit(flat_with_flow("door", 30.1), 1).status() == 201
+    set_role(team.path, "flat-engineer", "reviewer")
+    expect author.approve("room:study", 2).text_at("error") == "own_work"
+    expect team.approve("room:study", 1).text_at("error") == "outdated_revision"
+    expect team.approve("room:study", 2).status() == 201
+    expect team.approve("room:study", 2).text_at("error") == "already_approved"
+  })
+}
+
+test "the history has each approval, and each withdrawal with its cause" {
+  with_server(() => {
+    team = team_with_approved_flat()
+    expect team.submit(flat_with_flow("study-vent", 20.1), 1).json_at("withdrawn")
+      == `["room:study","system","branch:west","branch:trunk"]`
+    kill()
+    start([])
+
+    history = team.engineer.get("{team.path}/decisions")
+    expect history.int_at("items.size") == 12
+    expect history.text_at("items.0.verdict") == "approved"
+    expect history.text_at("items.0.by") == "flat-reviewer"
+    expect history.text_at("items.11.verdict") == "withdrawn"
+    expect history.text_at("items.11.built_on") == "branch:west"
+    expect history.int_at("items.11.revision") == 2
+    expect admin().put("{team.path}/tolerance", `{"tolerance":1}`).int_at("withdrawn.size") == 4
+  })
+}
+
+test "an approval that races with a change is refused or withdrawn" {
+  with_server(() => {
+    team = new_team()
+    _ = team.submit(flat(), 0)
+    replies = simulate(only: [], () => tasks.map_index(2, i => {
+      if i == 0 {
+        team.approve("room:study", 1)
+      } else {
+        team.submit(flat_with_flow("study-vent", 1), 1)
+      }
+    }))
+
+    was_approved = replies[0].status() == 201
+    if not was_approved { expect replies[0].text_at("error") == "outdated_revision" }
+    expect replies[1].json_at("withdrawn") == if was_approved { `["room:study"]` } else { "[]" }
   })
 }

@@ -1,6 +1,6 @@
 import json
 import ./design { AirflowKind, LitresPerSecond }
-import ./samples { flat, flat_with_flow }
+import ./samples { bottom_up, flat, flat_with_flow }
 
 fn first_review() -> Review { Review { revision: 1, authors: Set.of(["ann"]) } }
 
@@ -8,11 +8,6 @@ fn Review.try_piece(edit self, design: Design, text: Str, by: Str = "rita") -> R
   piece = Piece.read(text) else panic("that isn't a piece")
   @approve(design, piece, Approval { by, revision: @revision, at: Moment.epoch() })
 }
-
-const bottom_up: List<Text> = [
-  "room:bedroom", "room:bathroom", "room:study", "branch:east", "branch:west", "branch:exhaust",
-  "branch:trunk", "system",
-]
 
 fn approved_flat() -> Review {
   var review = first_review()

@@ -8,7 +8,7 @@ import ./access
 import ./balance { Imbalance }
 import ./design { Airflows, Design, Fault, Flow, Nodes }
 import ./paging { Page, PageQuery }
-import ./pieces
+import ./pieces { Piece }
 import ./state { database, Project, Revision, State }
 
 pub fn add_routes(edit router: http.Router<Text>) {
@@ -40,7 +40,7 @@ fn submit(caller: SignedIn<Text>, request: Request, id: Str, sent: Submission) -
       return http.json(422, json.encode(Invalid { message: "the design has faults", faults }))
     }
 
-    save(edit state, edit tx, id, project, current, next)
+    save(edit state, tx, id, project, current, next)
   })
 }
 
@@ -54,16 +54,16 @@ fn set_tolerance(caller: Staff<Text>, request: Request, id: Str, new: NewToleran
   database.write(request, caller, (state, tx) => {
     project = error.found(state.projects.get(id))
     current = state.latest_design(id, project)
-    save(edit state, edit tx, id, project, current, Design { ..current, tolerance: new.tolerance })
+    save(edit state, tx, id, project, current, Design { ..current, tolerance: new.tolerance })
   })
 }
 
-data Saved is Json { revision: Int, imbalances: List<Imbalance> }
+data Saved is Json { revision: Int, withdrawn: List<Piece> = [], imbalances: List<Imbalance> }
 
 // A design that's the same as the current one makes no new revision, so it outdates nothing.
 fn save(
   edit state: State,
-  edit tx: Tx,
+  tx: Tx,
   id: Str,
   take project: Project,
   current: Design,
@@ -74,12 +74,13 @@ fn save(
     return http.json_of(200, Saved { revision: project.review.revision, imbalances })
   }
 
-  _ = project.review.revise(current, next, tx.user_id)
+  withdrawals = project.review.revise(current, next, tx.user_id)
+  state.record_withdrawals(tx, id, edit project, withdrawals)
   revision = project.review.revision
   state.revisions.insert((id, revision), Revision { by: tx.user_id, at: tx.now })
   state.designs.insert((id, revision), next)
   state.projects.put(id, project)
-  Created(Saved { revision, imbalances }).respond()
+  Created(Saved { revision, withdrawn: withdrawals.map(each => each.piece), imbalances }).respond()
 }
 
 data Listed is Json { revision: Int, by: Text, at: Moment }

@@ -46,3 +46,9 @@ pub fn flat_with_flow(name: Name, flow: Flow) -> Design {
   changed.airflows[name].flow = flow
   changed
 }
+
+// The flat's pieces, each after those that it builds on.
+pub const bottom_up: List<Text> = [
+  "room:bedroom", "room:bathroom", "room:study", "branch:east", "branch:west", "branch:exhaust",
+  "branch:trunk", "system",
+]

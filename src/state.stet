@@ -3,7 +3,8 @@ import error
 import server/saved_state { Tx }
 import server/store
 import ./design { Design }
-import ./review { Review }
+import ./pieces { Piece }
+import ./review { Review, Withdrawal }
 
 // The server library's role for whoever holds ADMIN_TOKEN. Every user has role 0.
 pub const administrator_role = 1
@@ -37,10 +38,25 @@ RoleIndexes is store.Indexes<(Text, Text), Role> {
 }
 
 pub type ProjectName = Text where 1 <= it.size <= 200
-pub data Project { name: ProjectName, review: Review }
+pub data Project { name: ProjectName, review: Review, decision_count: Int = 0 }
 
 // The design itself is in a table of its own, so that listing revisions doesn't read it.
 pub data Revision { by: Text, at: Moment }
+
+pub type Verdict = approved | rejected | withdrawn
+pub type Comment = Text where 1 <= it.size <= 2_000
+
+// For a withdrawal, `by` and `revision` are those of the revision or rejection that caused it, and
+// `built_on` is as in review.Withdrawal.
+pub data Decision {
+  piece: Piece,
+  verdict: Verdict,
+  revision: Int,
+  by: Text,
+  at: Moment,
+  comment: Comment? = none,
+  built_on: Piece? = none,
+}
 
 // A project's history only grows, so it's kept on disk.
 pub type State {
@@ -53,6 +69,7 @@ pub type State {
   // By project and number.
   pub revisions: store.Table<(Text, Int), Revision, store.OnDisk> = store.Table(),
   pub designs: store.Table<(Text, Int), Design, store.OnDisk> = store.Table(),
+  pub decisions: store.Table<(Text, Int), Decision, store.OnDisk> = store.Table(),
 }
 
 pub State is store.Tables
@@ -61,6 +78,33 @@ pub const database = saved_state.Database<State>.new()
 
 pub fn State.latest_design(self, id: Str, project: Project) -> Design {
   @designs.get((id, project.review.revision)) else panic("every revision has a design")
+}
+
+// Adds a decision to the project's history. The caller saves the project afterward.
+pub fn State.record(edit self, id: Str, edit project: Project, take decision: Decision) {
+  project.decision_count += 1
+  @decisions.insert((id, project.decision_count), decision)
+}
+
+pub fn State.record_withdrawals(
+  edit self,
+  tx: Tx,
+  id: Str,
+  edit project: Project,
+  withdrawals: [Withdrawal],
+) {
+  revision = project.review.revision
+  for withdrawal in withdrawals {
+    Withdrawal { piece, built_on } = withdrawal
+    @record(id, edit project, Decision {
+      piece,
+      verdict: :withdrawn,
+      revision,
+      by: tx.user_id,
+      at: tx.now,
+      built_on,
+    })
+  }
 }
 
 pub State is saved_state.Stored {
@@ -72,7 +116,7 @@ pub State is saved_state.Stored {
 
   fn rules(before: State, after: State, edit tx: Tx) {
     // A new table won't compile until it's listed here.
-    State { users, projects: _, roles, revisions, designs } = after
+    State { users, projects: _, roles, revisions, designs, decisions } = after
 
     // Work is credited by name, so a name has to mean the same person for good.
     users_stay = users.all_changes(before.users, (_, _, user) => user is not none)
@@ -88,6 +132,7 @@ pub State is saved_state.Stored {
 
     history_stays = revisions.all_old_rows(before.revisions, _ => false)
       and designs.all_old_rows(before.designs, _ => false)
+      and decisions.all_old_rows(before.decisions, _ => false)
     kept_history = tx.keeps_rule("history is never rewritten", history_stays)
     proved require kept_history
   }

@@ -1,0 +1,99 @@
+// Reviewers' decisions, and the history of them.
+import error
+import json { Json }
+import server/http { Created, Reply, Request, Response, SignedIn }
+import server/verbs { Verbs }
+import ./access
+import ./balance { Imbalance }
+import ./design { Flow }
+import ./paging { Page, PageQuery }
+import ./pieces { Piece }
+import ./review { Approval, Refusal }
+import ./revisions
+import ./state { Comment, database, Decision, Verdict }
+
+pub fn add_routes(edit router: http.Router<Text>) {
+  router.write("POST /projects/:id/approvals", approve)
+  router.read("GET /projects/:id/decisions", list)
+}
+
+data Entry is Json {
+  number: Int,
+  piece: Piece,
+  verdict: Verdict,
+  revision: Int,
+  by: Text,
+  at: Moment,
+  comment: Text?,
+  built_on: Piece?,
+}
+
+fn entry(number: Int, decision: Decision) -> Entry {
+  Decision { piece, verdict, revision, by, at, comment, built_on } = decision
+  Entry { number, piece, verdict, revision, by, at, comment, built_on }
+}
+
+// `revision` is the one that the reviewer looked at.
+data NewApproval is Json { piece: Piece, revision: Int, comment: Comment? }
+
+fn approve(caller: SignedIn<Text>, request: Request, id: Str, sent: NewApproval) -> Response {
+  NewApproval { piece, revision, comment } = sent
+  database.write(request, caller, (state, tx) => {
+    var project = access.project(state, caller, id, :decide)
+    design = state.latest_design(id, project)
+    (by, at) = (tx.user_id, tx.now)
+    if project.review.approve(design, piece, Approval { by, revision, at }) is some(refusal) {
+      return refuse(refusal, design.tolerance)
+    }
+
+    decision = Decision { piece, verdict: :approved, revision, by, at, comment }
+    state.record(id, edit project, decision)
+    state.projects.put(id, project)
+    Created(entry(project.decision_count, decision)).respond()
+  })
+}
+
+data Unbalanced is Json {
+  error: Text = "unbalanced",
+  message: Text,
+  tolerance: Flow,
+  imbalances: List<Imbalance>,
+}
+
+data Waiting is Json {
+  error: Text = "waiting_for_approvals",
+  message: Text,
+  waiting_for: List<Piece>,
+}
+
+fn refuse(refusal: Refusal, tolerance: Flow) -> Response {
+  match refusal {
+    :own_work => fail error.forbidden("you have worked on this design", code: "own_work")
+    :outdated => fail revisions.outdated()
+    :no_such_piece => fail no_such_piece()
+    :already_approved => fail error.conflict("it's already approved", code: "already_approved")
+    :unbalanced(imbalances) => {
+      message = "air in doesn't match air out"
+      http.json(409, json.encode(Unbalanced { message, tolerance, imbalances }))
+    }
+    :waiting_for(waiting_for) => {
+      message = "what it builds on has to be approved first"
+      http.json(409, json.encode(Waiting { message, waiting_for }))
+    }
+  }
+}
+
+fn no_such_piece() -> error.Error {
+  error.new(404, "the design has no such piece", code: "no_such_piece")
+}
+
+fn list(caller: SignedIn<Text>, request: Request, id: Str, query: PageQuery) -> Page<Entry> {
+  database.read(request, state => {
+    _ = access.project(state, caller, id, :read_work)
+    page = state.decisions.all()
+      .under(id)
+      .page(query.from, query.limit, ((_, number), decision) => { some(entry(number, decision)) })
+
+    Page { items: page.items, next: page.next }
+  })
+}
