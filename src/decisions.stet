@@ -14,6 +14,7 @@ import ./state { Comment, database, Decision, Verdict }
 
 pub fn add_routes(edit router: http.Router<Text>) {
   router.write("POST /projects/:id/approvals", approve)
+  router.write("POST /projects/:id/rejections", reject)
   router.read("GET /projects/:id/decisions", list)
 }
 
@@ -81,6 +82,28 @@ fn refuse(refusal: Refusal, tolerance: Flow) -> Response {
       http.json(409, json.encode(Waiting { message, waiting_for }))
     }
   }
+}
+
+// Unlike an approval, a rejection has to give a reason.
+data NewRejection is Json { piece: Piece, revision: Int, comment: Comment }
+
+fn reject(caller: SignedIn<Text>, request: Request, id: Str, sent: NewRejection) -> Response {
+  NewRejection { piece, revision, comment } = sent
+  database.write(request, caller, (state, tx) => {
+    var project = access.project(state, caller, id, :decide)
+    if revision != project.review.revision { fail revisions.outdated() }
+    design = state.latest_design(id, project)
+    if not pieces.pieces_of(design).has(piece) { fail no_such_piece() }
+
+    decision = Decision { piece, verdict: :rejected, revision, by: tx.user_id, at: tx.now, comment }
+    state.record(id, edit project, decision)
+    reply = entry(project.decision_count, decision)
+
+    withdrawals = project.review.reject(design, piece)
+    state.record_withdrawals(tx, id, edit project, withdrawals)
+    state.projects.put(id, project)
+    Created(reply).respond()
+  })
 }
 
 fn no_such_piece() -> error.Error {

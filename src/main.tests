@@ -257,3 +257,23 @@ test "an approval that races with a change is refused or withdrawn" {
     expect replies[1].json_at("withdrawn") == if was_approved { `["room:study"]` } else { "[]" }
   })
 }
+
+fn Team.reject(self, piece: Str, revision: Int) -> Reply {
+  body = json.object().put("piece", piece).put("revision", revision).put("comment", "too noisy")
+  @reviewer.post("{@path}/rejections", body.finish())
+}
+
+test "a rejection is recorded with its reason, and takes back what was built on the piece" {
+  with_server(() => {
+    team = team_with_approved_flat()
+    expect team.reject("branch:east", 0).text_at("error") == "outdated_revision"
+    expect team.reject("branch:north", 1).text_at("error") == "no_such_piece"
+    expect team.reject("branch:east", 1).int_at("number") == 9
+
+    history = team.engineer.get("{team.path}/decisions")
+    expect history.int_at("items.size") == 12
+    expect history.text_at("items.8.comment") == "too noisy"
+    expect team.approve("branch:trunk", 1).json_at("waiting_for") == `["branch:east"]`
+    expect team.approve("branch:east", 1).status() == 201
+  })
+}
