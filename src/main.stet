@@ -12,6 +12,7 @@ import ./decisions
 import ./projects
 import ./revisions
 import ./state { administrator_role, database }
+import ./status
 import ./users
 
 fn add_routes(edit router: http.Router<Text>) {
@@ -19,6 +20,7 @@ fn add_routes(edit router: http.Router<Text>) {
   projects.add_routes(edit router)
   revisions.add_routes(edit router)
   decisions.add_routes(edit router)
+  status.add_routes(edit router)
   router.health("/healthz", () => true)
 }
 

@@ -277,3 +277,35 @@ test "a rejection is recorded with its reason, and takes back what was built on 
     expect team.approve("branch:east", 1).status() == 201
   })
 }
+
+test "an installer sees what's approved now, and nothing else" {
+  with_server(() => {
+    team = new_team()
+    _ = team.submit(flat(), 0)
+    nothing = `{"approvals":{},"nodes":{},"airflows":{}}`
+    expect team.installer.get("{team.path}/approved").body == nothing
+
+    _ = team.approve("room:study", 1)
+    _ = team.submit(flat_with_flow("door", 1), 1)
+    approved = team.installer.get("{team.path}/approved")
+    expect approved.int_at("approvals.room:study.revision") == 1
+    expect approved.json_at("nodes") == `{"study":{"kind":"room"}}`
+    expect approved.json_at("airflows.study-supply.flow") == "20.00"
+    expect not approved.contains("bedroom")
+
+    _ = team.submit(flat_with_flow("study-vent", 20.1), 2)
+    expect team.installer.get("{team.path}/approved").body == nothing
+  })
+}
+
+test "the overview shows what each piece builds on, and which are approved" {
+  with_server(() => {
+    team = team_with_approved_flat()
+    _ = team.submit(flat_with_flow("study-vent", 1), 1)
+    overview = team.reviewer.get("{team.path}/pieces")
+    expect overview.json_at("pieces.branch:trunk")
+      == `{"approval":null,"builds_on":["branch:east","branch:west"]}`
+    expect overview.text_at("pieces.branch:east.approval.by") == "flat-reviewer"
+    expect overview.text_at("imbalances.0.node") == "study"
+  })
+}

@@ -1,4 +1,5 @@
 // Where a project's review stands: its latest revision, who has worked on it, and what's approved.
+import json { Json }
 import server/store
 import ./balance { Imbalance, is_accurate, is_balanced }
 import ./changes { has_same_inputs }
@@ -6,7 +7,7 @@ import ./coverage { covers, covers_node }
 import ./design { Design, Name }
 import ./pieces { Piece, builds_on, is_in, piece_at }
 
-pub data Approval { by: Text, revision: Int, at: Moment }
+pub data Approval is Json { by: Text, revision: Int, at: Moment }
 
 // Only this module can edit a Review. The design is stored apart from it, so that an approval
 // doesn't save the whole design again, and each method has to be given the latest one.

@@ -1,0 +1,81 @@
+// What's approved now: an overview for engineers and reviewers, and the approved part of the design
+// for installers.
+import json { Json }
+import server/http { Request, SignedIn }
+import server/verbs { Verbs }
+import ./access
+import ./balance { Imbalance }
+import ./design { Airflows, Design, Name, Nodes }
+import ./pieces { Piece, piece_at }
+import ./review { Approval, Review }
+import ./state { database }
+
+pub fn add_routes(edit router: http.Router<Text>) {
+  router.read("GET /projects/:id/pieces", show_pieces)
+  router.read("GET /projects/:id/approved", show_approved)
+}
+
+data PieceStatus { approval: Approval?, builds_on: List<Piece> = [] }
+PieceStatus is Json { writes_null = true }
+
+data Overview is Json {
+  revision: Int,
+  pieces: Map<Piece, PieceStatus>,
+  imbalances: List<Imbalance>,
+}
+
+fn show_pieces(caller: SignedIn<Text>, request: Request, id: Str) -> Overview {
+  database.read(request, state => {
+    project = access.project(state, caller, id, :read_work)
+    design = state.latest_design(id, project)
+    var statuses = Map.of(pieces.pieces_of(design).keys(), piece => {
+      (piece, PieceStatus { approval: project.review.approvals.get(piece) })
+    })
+
+    for (upper, lower) in pieces.dependencies(design) { statuses[upper].builds_on.push(lower) }
+
+    Overview {
+      revision: project.review.revision,
+      pieces: statuses,
+      imbalances: balance.imbalances(design, design.nodes.keys()),
+    }
+  })
+}
+
+data Approved is Json { approvals: Map<Piece, Approval>, nodes: Nodes, airflows: Airflows }
+
+fn show_approved(caller: SignedIn<Text>, request: Request, id: Str) -> Approved {
+  database.read(request, state => {
+    project = access.project(state, caller, id, :read_approved)
+    approved_part(state.latest_design(id, project), project.review)
+  })
+}
+
+// Returns the nodes of the approved rooms and branches, and the airflows into and out of them.
+fn approved_part(design: Design, review: Review) -> Approved {
+  claim every name: Name {
+    result.nodes.get(name)
+      == if piece_at(design, name) is some(piece) and review.approvals.has(piece) {
+        design.nodes.get(name)
+      } else {
+        none
+      }
+  }
+
+  claim every name: Name {
+    result.airflows.get(name)
+      == if design.airflows.get(name) is some(airflow)
+          and (result.nodes.has(airflow.from) or result.nodes.has(airflow.to)) {
+            some(airflow)
+          } else {
+            none
+          }
+  }
+
+  nodes = design.nodes.filter(
+    (name, _) => piece_at(design, name) is some(piece) and review.approvals.has(piece)
+  )
+  airflows =
+    design.airflows.filter((_, airflow) => nodes.has(airflow.from) or nodes.has(airflow.to))
+  Approved { approvals: review.approvals, nodes, airflows }
+}
