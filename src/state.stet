@@ -4,7 +4,7 @@ import server/saved_state { Tx }
 import server/store
 import ./design { Design }
 import ./pieces { Piece }
-import ./review { Review, Withdrawal }
+import ./review { Review, Withdrawal, is_affected }
 
 // The server library's role for whoever holds ADMIN_TOKEN. Every user has role 0.
 pub const administrator_role = 1
@@ -107,6 +107,39 @@ pub fn State.record_withdrawals(
   }
 }
 
+// In every project, each standing approval is sound in the latest design.
+spec fn State.is_sound(self) -> Bool {
+  every id: Text {
+    if @projects.row(id) is some(project) {
+      @designs.row((id, project.review.revision)) is some(design)
+        and design.is_closed()
+        and project.review.is_sound(design)
+    }
+  }
+}
+
+pub proof fn new_state_is_sound() { claim State {}.is_sound() }
+
+// A change that makes a new revision withdraws the approvals that it affects, and keeps the others.
+spec fn withdraws_exactly(before: State, after: State) -> Bool {
+  every id: Text {
+    if before.projects.row(id) is some(was)
+        and after.projects.row(id) is some(now)
+        and now.review.revision != was.review.revision {
+      before.designs.row((id, was.review.revision)) is some(old_design)
+        and after.designs.row((id, now.review.revision)) is some(new_design)
+        and every piece: Piece {
+          now.review.approvals.get(piece)
+            == if is_affected(old_design, new_design, piece) {
+              none
+            } else {
+              was.review.approvals.get(piece)
+            }
+        }
+    }
+  }
+}
+
 pub State is saved_state.Stored {
   // Stops a write whose token was revoked while the request was under way.
   fn check_caller(self, user: saved_state.AppUser, _now: Moment) {
@@ -116,7 +149,7 @@ pub State is saved_state.Stored {
 
   fn rules(before: State, after: State, edit tx: Tx) {
     // A new table won't compile until it's listed here.
-    State { users, projects: _, roles, revisions, designs, decisions } = after
+    State { users, projects, roles, revisions, designs, decisions } = after
 
     // Work is credited by name, so a name has to mean the same person for good.
     users_stay = users.all_changes(before.users, (_, _, user) => user is not none)
@@ -135,5 +168,47 @@ pub State is saved_state.Stored {
       and decisions.all_old_rows(before.decisions, _ => false)
     kept_history = tx.keeps_rule("history is never rewritten", history_stays)
     proved require kept_history
+
+    authors_stay = projects.all_changes(before.projects, (_, old_project, new_project) => {
+      was = old_project else return true
+      now = new_project else return false
+      now.review.authors.has_all(was.review.authors)
+        and (now.review.revision == was.review.revision or now.review.authors.has(tx.user_id))
+    })
+
+    kept_authors = tx.keeps_rule("whoever revises a design is its author for good", authors_stay)
+    proved require kept_authors
+
+    by_others = projects.all_changes(before.projects, (_, old_project, new_project) => {
+      review = (new_project else return true).review
+      review.approvals.all((piece, approval) => {
+        (old_project is some(was) and was.review.approvals.get(piece) == approval)
+          or (approval.by == tx.user_id
+            and not review.authors.has(tx.user_id)
+            and approval.revision == review.revision)
+      })
+    })
+
+    kept_by_others =
+      tx.keeps_rule("nobody approves their own work or an outdated revision", by_others)
+    proved require kept_by_others
+
+    by_reviewers = decisions.all_changes(before.decisions, ((id, _), _, decision) => {
+      decision?.verdict == :withdrawn or roles.get((id, tx.user_id)) == :reviewer
+    })
+
+    tx.guard_rule("only a project's reviewers approve or reject", by_reviewers)
+
+    by_engineers = tx.role >= administrator_role
+      or designs.all_changes(
+        before.designs,
+        ((id, _), _, _) => roles.get((id, tx.user_id)) == :engineer,
+      )
+    tx.guard_rule("only a project's engineers, or the administrator, revise it", by_engineers)
+
+    if not tx.skips_proof {
+      proved require if before.is_sound() { after.is_sound() }
+      proved require withdraws_exactly(before, after)
+    }
   }
 }
