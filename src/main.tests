@@ -1,8 +1,10 @@
 // These tests run the real server on a simulated network, disk and clock.
 import json
 import tasks
+import server/access_test { Customer }
+import server/request_search
 import server/scenarios { Reply, TestClient, anonymous, as_user, kill, start }
-import ./design { Design }
+import ./design { Design, Room }
 import ./samples { airflow, bottom_up, flat, flat_with_flow }
 
 with scenarios
@@ -46,6 +48,7 @@ test "a token stops working once it's replaced or revoked" {
     second = as_user("ann").with_login(admin().post("/users/ann/token", ""))
     expect first.post("/users/ann/token", "").status() == 401
     expect second.post("/users/ann/token", "").status() == 403
+    expect second.delete("/users/ann/token").status() == 403
     expect admin().delete("/users/ann/token").status() == 204
     expect second.post("/users/ann/token", "").status() == 401
     expect admin().post("/users/nobody/token", "").status() == 404
@@ -139,6 +142,21 @@ test "a new tolerance makes a revision, and an unchanged design doesn't" {
     expect team.engineer.put("{team.path}/tolerance", `{"tolerance":9}`).status() == 403
     expect admin().put("{team.path}/tolerance", `{"tolerance":9}`).int_at("revision") == 2
     expect team.submit(flat_with_flow("study-vent", 15), 2).json_at("imbalances") == "[]"
+  })
+}
+
+test "only an engineer submits a design, and only a reviewer decides on it" {
+  with_server(() => {
+    team = new_team()
+    _ = team.submit(flat(), 0)
+    for other in [team.reviewer, team.installer, admin()] {
+      expect Team { ..team, engineer: other }.submit(flat_with_flow("door", 1), 1).status() == 403
+    }
+
+    for other in [team.engineer, team.installer, admin()] {
+      expect Team { ..team, reviewer: other }.approve("room:study", 1).status() == 403
+      expect Team { ..team, reviewer: other }.reject("room:study", 1).status() == 403
+    }
   })
 }
 
@@ -308,4 +326,60 @@ test "the overview shows what each piece builds on, and which are approved" {
     expect overview.text_at("pieces.branch:east.approval.by") == "flat-reviewer"
     expect overview.text_at("imbalances.0.node") == "study"
   })
+}
+
+// This runs many times, with a crash, a power loss, a full disk or a failed sync at each step.
+test "whatever fails, a revision and its withdrawals are saved together, and once" {
+  set_time_limit(5m)
+  with_server(() => {
+    team = team_with_approved_flat()
+    retrying = Team { ..team, engineer: team.engineer.with_header("idempotency-key", "k") }
+    change = flat_with_flow("study-vent", 1)
+    reply = simulate(() => retrying.submit(change, 1))
+
+    is_saved = team.reviewer.get(team.path).int_at("revision") == 2
+    if reply.end is :status(201) { expect is_saved }
+    expect team.installer.get("{team.path}/approved").contains("room:study") == not is_saved
+
+    expect retrying.submit(change, 1).int_at("revision") == 2
+    expect team.reviewer.get("{team.path}/decisions").int_at("items.size") == 12
+  })
+}
+
+// The next two tests find each route by themselves, starting from the requests that are sent here.
+fn set_up_customer(name: Str) -> Customer {
+  team = new_team(name)
+  var design = flat()
+  design.nodes["study"] = :room(Room { note: "{name}'s study" })
+  _ = team.submit(design, 0)
+  _ = team.approve("room:study", 1)
+  _ = team.approve("room:bedroom", 1)
+  _ = team.reject("room:bedroom", 1)
+
+  leaver = new_member(team.path, "{name}-leaver", "engineer")
+  Customer {
+    people: [team.engineer, team.reviewer, team.installer],
+    staff: [admin()],
+    staff_only: [
+      "/users/*", "POST /projects", "/projects/:id/members/*", "/projects/:id/tolerance",
+    ],
+    refused: [
+      (team.engineer, "POST /projects/:id/approvals"),
+      (team.engineer, "POST /projects/:id/rejections"),
+      (team.reviewer, "POST /projects/:id/revisions"),
+      (team.installer, "/projects/:id/* except /projects/:id /projects/:id/approved"),
+    ],
+    leavers: [(leaver, admin().new_request("DELETE", "{team.path}/members/{name}-leaver", ""))],
+  }
+}
+
+test "each route keeps projects and roles apart" {
+  set_time_limit(5m)
+
+  // Trying these as the administrator would sign the test's own people out. A scene covers them.
+  access_test.run(with_server, set_up_customer, [:untested("/users/:name/token")])
+}
+
+test "no sequence of requests breaks a rule, or panics" (seed: request_search.Seed) {
+  request_search.run(with_server, seed, set_up_customer)
 }
