@@ -1,5 +1,10 @@
 // An HTTP service for reviewing ventilation duct designs. NOTES.md lists the rules that must always
-// hold.
+// hold, and README.md says what checks each.
+//
+// - design, balance, pieces, coverage, changes and review are the rules, as pure functions.
+// - state has the stored data, and what every change to it has to keep true.
+// - access says who may do what, and users, projects, revisions, decisions and status are the
+//   routes.
 
 import cores
 import settings
@@ -29,7 +34,12 @@ fn main() {
   host = settings.host("HOST") else "127.0.0.1"
   port = settings.port("PORT") else 8080
   administrator = users.administrator_token()
-  http_config = http.Config { max_body: 65_536, staff_role: administrator_role }
+  http_config = http.Config {
+    max_body: 65_536,
+    // The largest design comes near the default limit, and would pass it on a slow machine.
+    cpu: 2s,
+    staff_role: administrator_role,
+  }
 
   // Check the settings first, since opening the data may upgrade it, and that can't be undone.
   http_config.validate(host)

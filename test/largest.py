@@ -1,0 +1,134 @@
+#!/usr/bin/env python3
+"""Runs the largest design that the limits allow through each route of the built server.
+
+The design is one long corridor with a branch for every junction, so the last room is 2,500 branches
+below the first. Approving all of it takes minutes, so by default only the far end is approved. Pass
+the number of rooms to approve more.
+"""
+import json
+import os
+import subprocess
+import sys
+import time
+import urllib.error
+import urllib.request
+
+ADMIN = "a-long-enough-administrator-token"
+ROOMS = 2500
+NOTE = "n" * 200
+slowest = {}
+
+
+def start():
+    server = subprocess.Popen(
+        [os.environ["PROGRAM"]], env={**os.environ, "ADMIN_TOKEN": ADMIN}, stdout=subprocess.PIPE
+    )
+    assert server.stdout.readline().startswith(b"ready")
+    return server
+
+
+def call(token, method, path, status, body=None):
+    request = urllib.request.Request(
+        os.environ["URL"] + path,
+        method=method,
+        data=None if body is None else json.dumps(body).encode(),
+        headers={"authorization": f"Bearer {token}", "content-type": "application/json"},
+    )
+    began = time.monotonic()
+    try:
+        response = urllib.request.urlopen(request, timeout=60)
+    except urllib.error.HTTPError as refusal:
+        response = refusal
+    text = response.read()
+    route = f"{method} {'/'.join(path.split('/')[3:4])}"
+    slowest[route] = max(slowest.get(route, 0), time.monotonic() - began)
+    assert response.status == status, (method, path, response.status, text[:300])
+    return json.loads(text) if text else None
+
+
+def name(kind, number):
+    return f"{kind}-{number}".ljust(64, "x")
+
+
+def corridor():
+    nodes, airflows = {}, {}
+    for i in range(ROOMS):
+        room, tee = name("room", i), name("tee", i)
+        nodes[room] = {"kind": "room", "note": NOTE}
+        nodes[tee] = {"kind": "junction", "branch": name("branch", i), "note": NOTE}
+        for label, kind, source, target, flow in [
+            ("duct", "supply", name("tee", i - 1) if i else "outdoors", tee, 400 * (ROOMS - i)),
+            ("grille", "supply", tee, room, 400),
+            ("vent", "extract", room, "outdoors", 400),
+            ("door", "transfer", room, name("room", (i + 1) % ROOMS), 1_000_000),
+        ]:
+            airflows[name(label, i)] = {
+                "kind": kind, "from": source, "to": target, "flow": flow, "note": NOTE
+            }
+    return {"nodes": nodes, "airflows": airflows}
+
+
+def add_member(project, role):
+    token = call(ADMIN, "POST", "/users", 201, {"name": role})["token"]
+    call(ADMIN, "PUT", f"{project}/members/{role}", 204, {"role": role})
+    return token
+
+
+def main(count):
+    server = start()
+    try:
+        created = call(ADMIN, "POST", "/projects", 201, {"name": "Corridor", "tolerance": 0})
+        project = f"/projects/{created['id']}"
+        engineer = add_member(project, "engineer")
+        reviewer = add_member(project, "reviewer")
+        installer = add_member(project, "installer")
+
+        def submit(design, based_on, status):
+            body = {"based_on": based_on, **design}
+            return call(engineer, "POST", f"{project}/revisions", status, body)
+
+        def approve(piece, revision, status):
+            body = {"piece": piece, "revision": revision}
+            return call(reviewer, "POST", f"{project}/approvals", status, body)
+
+        design = corridor()
+        assert submit(design, 0, 201)["imbalances"] == []
+        submit({**design, "nodes": {**design["nodes"], "one more": {"kind": "room"}}}, 1, 400)
+        assert len(approve("system", 1, 409)["waiting_for"]) == 2 * ROOMS
+        for i in reversed(range(ROOMS - count, ROOMS)):
+            approve("room:" + name("room", i), 1, 201)
+            approve("branch:" + name("branch", i), 1, 201)
+        assert len(call(installer, "GET", f"{project}/approved", 200)["nodes"]) == 2 * count
+
+        # A change to the last room withdraws it and every branch, and leaves the other rooms.
+        design["airflows"][name("vent", ROOMS - 1)]["flow"] = 399.99
+        assert len(submit(design, 1, 201)["withdrawn"]) == count + 1
+        [found] = approve("branch:" + name("branch", 0), 2, 409)["imbalances"]
+        assert (found["node"], found["difference"]) == (name("room", ROOMS - 1), 0.01)
+
+        server.kill()
+        server.wait()
+        server = start()
+        assert len(call(installer, "GET", f"{project}/approved", 200)["nodes"]) == count - 1
+        assert call(reviewer, "GET", f"{project}/revisions/2", 200)["airflows"] == design["airflows"]
+        assert len(call(reviewer, "GET", f"{project}/pieces", 200)["pieces"]) == 2 * ROOMS + 1
+        assert call(installer, "GET", project, 200)["revision"] == 2
+        rejection = {"piece": "room:" + name("room", ROOMS - 1), "revision": 2, "comment": "c" * 2000}
+        call(reviewer, "POST", f"{project}/rejections", 201, rejection)
+        widened = call(ADMIN, "PUT", f"{project}/tolerance", 201, {"tolerance": 1})
+        assert len(widened["withdrawn"]) == count - 1
+
+        # Joining the corridor's ends puts every branch on one circle.
+        design["airflows"][name("duct", 0)]["from"] = name("tee", ROOMS - 1)
+        assert len(submit(design, 3, 422)["faults"]) >= ROOMS
+
+        server.terminate()
+        assert server.wait(20) == 0
+    finally:
+        server.kill()
+
+    for route, seconds in slowest.items():
+        print(f"{route}: {seconds * 1000:.0f} ms at most")
+
+
+main(int(sys.argv[1]) if sys.argv[1:] else 25)
