@@ -3,7 +3,7 @@ import json
 import tasks
 import server/access_test { Customer }
 import server/request_search
-import server/scenarios { Reply, TestClient, anonymous, as_user, kill, start }
+import server/scenarios { Reply, TestClient, anonymous, as_user, kill, start, wait }
 import ./design { Design, Room }
 import ./samples { airflow, bottom_up, flat, flat_with_flow }
 
@@ -157,6 +157,21 @@ test "only an engineer submits a design, and only a reviewer decides on it" {
       expect Team { ..team, reviewer: other }.approve("room:study", 1).status() == 403
       expect Team { ..team, reviewer: other }.reject("room:study", 1).status() == 403
     }
+  })
+}
+
+test "a write that's under way when its token is revoked saves nothing" {
+  with_server(() => {
+    team = new_team()
+    slow = Team { ..team, engineer: team.engineer.with_slow_body(10s) }
+    replies = tasks.map_index(2, i => {
+      if i == 0 { return slow.submit(flat(), 0) }
+      wait(5s)
+      admin().delete("/users/flat-engineer/token")
+    })
+
+    expect replies[0].status() == 401
+    expect team.reviewer.get(team.path).int_at("revision") == 0
   })
 }
 
