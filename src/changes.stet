@@ -47,10 +47,7 @@ fn pieces_with_lost_inputs(one: Design, other: Design) -> Set<Piece> {
   }
 
   var found = Set.of(nodes.filter_map(node => piece_at(one, node)))
-  if not nodes.is_empty() {
-    prove nodes.has(nodes.key_at(0))
-    found.add(:system)
-  }
+  if not nodes.is_empty() { found.add(:system) }
 
   found
 }
@@ -85,8 +82,6 @@ pub proof fn same_inputs_keep_balance(before: Design, after: Design, piece: Piec
   require has_same_inputs(before, after, piece), piece_at(after, node) == piece
   claim piece_at(before, node) == piece
   claim is_balanced(before, node) == is_balanced(after, node)
-
-  prove piece_at(before, node) == piece
 
   no_air_is_lost(before, after, piece, node)
   no_air_is_lost(after, before, piece, node)
@@ -125,7 +120,6 @@ proof fn sum_within(
 
   last = part.last() else return
   if all.find(last) is some(at) {
-    sum_without(all, at, amount)
     sum_within(part[..part.size - 1], all.without(at), amount)
   } else {
     sum_within(part[..part.size - 1], all, amount)

@@ -42,7 +42,6 @@ fn covered_pieces(design: Design, piece: Piece) -> Map<Piece, Trail<Piece>> {
 
   prove every lower, trail in found { covers(design, piece, lower) } by {
     downward_search_is_sound(design, found, piece, lower, trail.steps)
-    covers_after(design, piece, lower, Steps { count: trail.steps })
   }
 
   found
@@ -73,11 +72,7 @@ pub fn built_on(design: Design, bases: Set<Piece>) -> Map<Piece, Trail<Piece>> {
   found
 }
 
-pub proof fn covers_itself(design: Design, piece: Piece) {
-  claim covers(design, piece, piece)
-
-  covers_after(design, piece, piece, Steps { count: 0 })
-}
+pub proof fn covers_itself(design: Design, piece: Piece) { claim covers(design, piece, piece) }
 
 pub proof fn covers_through(design: Design, upper: Piece, middle: Piece, lower: Piece) {
   claim if builds_on(design, upper, middle) and covers(design, middle, lower) {
@@ -190,8 +185,6 @@ proof fn covers_one_more(design: Design, upper: Piece, lower: Piece, next: Piece
     covers_within(design, upper, next, steps + 1)
   }
 
-  prove covers_within(design, next, next, steps)
-
   if steps > 0 {
     prove every middle: Piece {
       if covers_within(design, middle, lower, steps - 1) {
@@ -221,8 +214,6 @@ proof fn upward_search_is_sound(
 
   require found.get(upper) is some(trail) and trail.steps == steps
   claim any base in bases { covers(design, upper, base) }
-
-  covers_itself(design, upper)
 
   if steps > 0 and found.get(upper)?.via is some(via) {
     upward_search_is_sound(design, found, bases, via, steps - 1)

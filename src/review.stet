@@ -188,7 +188,6 @@ proof fn unaffected_piece_is_supported(
   claim now.supports(after, piece)
 
   coverage.covers_itself(before, piece)
-  prove has_same_inputs(before, after, piece)
   prove every lower: Piece, base: Piece {
     if builds_on(before, piece, lower) and covers(before, lower, base) {
       covers(before, piece, base)
