@@ -24,3 +24,21 @@
 5. No revision or decision is ever lost or rewritten.
 6. Only a project's engineers change its design, and only its reviewers decide on it. Installers
    see only what's approved now, and outsiders see nothing.
+
+## Other rules
+- A project starts at revision 0, which is empty and has nothing to approve.
+- A design that doesn't balance can be saved. One that's the same as the latest gets 200, and makes
+  no revision. One that's `based_on` any but the latest gets 409.
+- A change of tolerance is a revision too, so it outdates the one before.
+- A difference of exactly the tolerance passes. A room with no airflows balances.
+- Notes are inputs, since installers read them. The order of nodes and airflows isn't one.
+- A transfer is an input of both its rooms, but neither room builds on the other.
+- Ducts may form a loop within a branch. Branches that would build on each other in a circle are
+  refused, since none could be approved first.
+- A withdrawn approval never comes back by itself, even if the change is undone.
+- A rejection withdraws the piece's approval and those built on it. It doesn't stop a later approval.
+- An approval stands after its reviewer leaves the project or takes another role.
+- A user has one role in each project, and is never deleted. To an outsider, a project gives 404.
+- The administrator can't submit or approve, but issues every token, and so has to be trusted not to
+  give one person two names.
+- There's no quota on revisions or decisions. When the disk is full, writes get 507.

@@ -1,3 +1,117 @@
 # Duct design approval service
 
-An HTTP service for reviewing ventilation duct designs. SPEC.md describes it.
+An HTTP service for reviewing ventilation duct designs. Engineers submit a design, reviewers approve
+it from the rooms up, and installers read what's approved. Nothing is approved unless its air
+balances, and a change withdraws the approvals that depended on it.
+
+## Running it
+
+    stet build
+    export ADMIN_TOKEN=$(od -An -N24 -tx1 /dev/urandom | tr -d ' \n')
+    tmp/main &
+
+It listens on `HOST`:`PORT` (127.0.0.1:8080), and keeps its data in the folder `DATA` (data).
+`ADMIN_TOKEN` has to be at least 16 bytes. Once it has printed "ready", in the same shell:
+
+    api() { curl -s -X "$2" "127.0.0.1:8080$3" -H "Authorization: Bearer $1" ${4:+--json "$4"}; }
+    field() { python3 -c "import json, sys; print(json.load(sys.stdin)['$1'])"; }
+
+    ann=$(api $ADMIN_TOKEN POST /users '{"name": "ann"}' | field token)
+    rita=$(api $ADMIN_TOKEN POST /users '{"name": "rita"}' | field token)
+    p=/projects/$(api $ADMIN_TOKEN POST /projects '{"name": "Flat", "tolerance": 0.5}' | field id)
+    api $ADMIN_TOKEN PUT $p/members/ann '{"role": "engineer"}'
+    api $ADMIN_TOKEN PUT $p/members/rita '{"role": "reviewer"}'
+
+    api $ann POST $p/revisions '{
+      "based_on": 0,
+      "nodes": {
+        "fan": {"kind": "fan", "branch": "main"},
+        "bedroom": {"kind": "room"},
+        "bathroom": {"kind": "room", "note": "no window"}
+      },
+      "airflows": {
+        "intake": {"kind": "supply", "from": "outdoors", "to": "fan", "flow": 30},
+        "grille": {"kind": "supply", "from": "fan", "to": "bedroom", "flow": 30},
+        "door": {"kind": "transfer", "from": "bedroom", "to": "bathroom", "flow": 30},
+        "vent": {"kind": "extract", "from": "bathroom", "to": "outdoors", "flow": 25}
+      }}'
+
+    api $rita POST $p/approvals '{"piece": "room:bedroom", "revision": 1}'
+    api $rita POST $p/approvals '{"piece": "room:bathroom", "revision": 1}'
+    api $ann GET $p/approved
+
+The bedroom is approved, and the bathroom gets 409:
+
+    {"error":"unbalanced","message":"air in doesn't match air out","tolerance":0.50,"imbalances":[{"node":"bathroom","air_in":30.00,"air_out":25.00,"difference":5.00}]}
+
+## Designs
+
+A node is a `room`, a `junction` or a `fan`, and each junction and fan names its `branch`. An airflow
+runs from one node to another, or from or to `outdoors`. Flows and the tolerance are in litres per
+second, from 0 to 1,000,000, with up to two decimals.
+
+| Airflow | From | To |
+|-|-|-|
+| `supply` | outdoors, a junction or a fan | a room, a junction or a fan |
+| `extract` | a room, a junction or a fan | outdoors, a junction or a fan |
+| `transfer` | a room | another room |
+
+| Piece | Its own inputs, besides the tolerance | What it builds on |
+|-|-|-|
+| `room:NAME` | the room, and the airflows into and out of it | nothing |
+| `branch:NAME` | its junctions and fans, and the airflows into and out of them | each room or branch that it supplies or extracts from |
+| `system` | the whole design | every room and branch |
+
+A piece *covers* itself and all that it builds on, however indirectly. A design may have 5,000 nodes
+and 10,000 airflows, in a request of up to 8 MiB. Names may take 64 bytes, and a `note` 200.
+
+## Routes
+
+Each needs `Authorization: Bearer TOKEN`, apart from `GET /healthz`. Here `…` is `/projects/:id`.
+
+| Route | Who | Body, or reply |
+|-|-|-|
+| `POST /users` | administrator | `{name}`. The reply has their token, which is shown only once |
+| `POST`, `DELETE /users/:name/token` | administrator | Replaces or revokes it |
+| `POST /projects` | administrator | `{name, tolerance}` |
+| `PUT`, `DELETE …/members/:name` | administrator | `{role}`, which is `engineer`, `reviewer` or `installer` |
+| `PUT …/tolerance` | administrator | `{tolerance}` |
+| `POST …/revisions` | engineer | `{based_on, nodes, airflows}`, the whole design. The reply has its `revision`, what was `withdrawn`, and its `imbalances` |
+| `POST …/approvals` | reviewer | `{piece, revision}`, and an optional `comment` |
+| `POST …/rejections` | reviewer | `{piece, revision, comment}` |
+| `GET …/pieces` | engineer, reviewer | Each piece's approval and what it builds on, and all imbalances |
+| `GET …/revisions`, `…/revisions/:number` | engineer, reviewer | Who saved each and when, or one whole design |
+| `GET …/decisions` | engineer, reviewer | Every approval, rejection and withdrawal, oldest first |
+| `GET /projects`, `GET …` | any member | Their projects, or one with its tolerance and members |
+| `GET …/approved` | any member | The standing approvals, with their nodes and airflows |
+
+The administrator may read everything. A list has `items` and `next`, and takes `?from=NEXT&limit=N`.
+A write may have an `idempotency-key` header, which makes it safe to retry.
+
+An approval is refused with the first of these that applies: 403 `wrong_role`, 403 `own_work`,
+409 `outdated_revision`, 404 `no_such_piece`, 409 `already_approved`, 409 `unbalanced` and
+409 `waiting_for_approvals`. A design whose parts don't fit together gets 422, with its `faults`.
+
+## What's proved, and what isn't
+
+**Proved of every route,** trusting the store to keep what it's given:
+- Air balances, within the tolerance, at every node that a standing approval covers, and all that
+  the piece builds on is approved too.
+- A new revision withdraws exactly the approvals that cover a piece whose inputs it changed.
+- Whoever saves a revision of a design counts as its author for good. No author approves any of it,
+  and every approval is of the revision that's then the latest.
+- A stored revision or decision is never changed or removed.
+
+**Proved of the functions that the routes call.** That they're called, and the JSON, are tested:
+- A piece that meets the conditions is always approved. A refusal for imbalance lists every covered
+  node that's out, and no other, with its true figures.
+- A rejection withdraws exactly the approvals that cover the rejected piece.
+- The installers' view has the nodes of the approved pieces, their airflows, and no others.
+- Only a role that's listed above passes the check for reading, revising or deciding.
+
+**Checked at run time, on every write:** only the administrator changes users and roles, only a
+project's reviewers decide, and only its engineers or the administrator make revisions.
+
+**Only tested:** which piece a node belongs to (a small function that the claims share with the code,
+and that a slow model checks), finding a design's faults, that each revision and decision gets into
+the history and survives a crash, signing in, keeping projects apart, and the largest design.
