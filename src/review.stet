@@ -86,6 +86,26 @@ pub fn Review.approve(edit self, design: Design, piece: Piece, approval: Approva
 
   claim @revision == old @revision and identical(@authors, old @authors)
 
+  // The reason is the first of these that applies, so no imbalance is hidden behind an approval
+  // that's missing.
+  spec is_independent = not (old @authors).has(approval.by)
+  spec is_current = is_independent and approval.revision == old @revision
+  spec exists = is_current and is_in(design, piece)
+  spec is_open = exists and not (old @approvals).has(piece)
+  spec balances = every node: Name {
+    if covers_node(design, piece, node) { is_balanced(design, node) }
+  }
+
+  claim match result {
+    some(:own_work) => not is_independent
+    some(:outdated) => is_independent and not is_current
+    some(:no_such_piece) => is_current and not exists
+    some(:already_approved) => exists and not is_open
+    some(:unbalanced(found)) => is_open and not balances and not found.is_empty()
+    some(:waiting_for(missing)) => is_open and balances and not missing.is_empty()
+    none => is_open and balances
+  }
+
   // A refusal names every covered node that's out of balance, and no other, with its true figures.
   claim if result is some(:unbalanced(found)) {
     (every each in found {
@@ -98,10 +118,10 @@ pub fn Review.approve(edit self, design: Design, piece: Piece, approval: Approva
       }
   }
 
-  // No imbalance is hidden behind an approval that's missing.
-  claim if result is some(:waiting_for(_)) {
-    every node: Name {
-      if covers_node(design, piece, node) { is_balanced(design, node) }
+  // It waits for each piece that it builds on directly and that isn't approved, and for no other.
+  claim if result is some(:waiting_for(missing)) {
+    every lower: Piece {
+      missing.has(lower) == (builds_on(design, piece, lower) and not @approvals.has(lower))
     }
   }
 

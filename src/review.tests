@@ -48,6 +48,14 @@ test "nobody approves their own work, or any revision but the latest" {
   expect review.approve(flat(), :room("study"), stale) == :outdated
 }
 
+test "where several refusals apply, the first is given" {
+  var review = approved_flat()
+  stale = Approval { by: "ann", revision: 0, at: Moment.epoch() }
+  expect review.approve(flat(), :room("attic"), stale) == :own_work
+  expect review.approve(flat(), :room("attic"), Approval { ..stale, by: "rita" }) == :outdated
+  expect review.approve(flat(), :room("study"), Approval { ..stale, by: "rita" }) == :outdated
+}
+
 fn Review.standing(self) -> List<Text> { @approvals.keys().map(piece => "{piece}") }
 
 test "a change to a room withdraws all that's built on it, and leaves the rest" {
