@@ -54,6 +54,13 @@ pub fn built_on(design: Design, bases: Set<Piece>) -> Map<Piece, Trail<Piece>> {
     result.has(upper) == any base in bases { covers(design, upper, base) }
   }
 
+  claim every upper, trail in result {
+    match trail.via {
+      none => bases.has(upper)
+      some(via) => not bases.has(upper) and builds_on(design, upper, via) and result.has(via)
+    }
+  }
+
   upward = Set.of(dependencies(design).map(((upper, lower)) => (lower, upper)))
   prove every a: Piece, b: Piece { upward.has((b, a)) == builds_on(design, a, b) }
   found = search.reach(bases, upward)

@@ -152,12 +152,17 @@ pub fn Review.missing_approvals(self, design: Design, piece: Piece) -> List<Piec
   })
 }
 
-// `built_on` is the piece that took this one with it, or none if its own inputs changed.
+// `built_on` is the piece that took this one with it, or none if this one was itself changed or
+// rejected.
 pub data Withdrawal { piece: Piece, built_on: Piece? }
+
+pub spec fn is_changed(before: Design, after: Design, piece: Piece) -> Bool {
+  is_in(before, piece) and not has_same_inputs(before, after, piece)
+}
 
 pub spec fn is_affected(before: Design, after: Design, piece: Piece) -> Bool {
   any base: Piece {
-    covers(before, piece, base) and is_in(before, base) and not has_same_inputs(before, after, base)
+    covers(before, piece, base) and is_changed(before, after, base)
   }
 }
 
@@ -169,6 +174,15 @@ pub fn Review.revise(edit self, before: Design, after: Design, author: Str) -> L
   }
 
   claim lists_withdrawals(result, old self, self)
+  claim every each in result {
+    match each.built_on {
+      none => is_changed(before, after, each.piece)
+      some(lower) => not is_changed(before, after, each.piece)
+        and builds_on(before, each.piece, lower)
+        and is_affected(before, after, lower)
+    }
+  }
+
   claim if (old self).is_sound(before) and before.is_closed() and after.is_closed() {
     @is_sound(after)
   }
@@ -248,6 +262,15 @@ pub fn Review.reject(edit self, design: Design, piece: Piece) -> List<Withdrawal
   }
 
   claim lists_withdrawals(result, old self, self)
+  claim every each in result {
+    match each.built_on {
+      none => each.piece == piece
+      some(lower) => each.piece != piece
+        and builds_on(design, each.piece, lower)
+        and covers(design, lower, piece)
+    }
+  }
+
   claim @revision == old @revision and identical(@authors, old @authors)
 
   prove every upper: Piece, lower: Piece {
@@ -272,6 +295,15 @@ fn Review.withdraw(edit self, design: Design, bases: Set<Piece>) -> List<Withdra
   }
 
   claim lists_withdrawals(result, old self, self)
+  claim every each in result {
+    match each.built_on {
+      none => bases.has(each.piece)
+      some(lower) => not bases.has(each.piece)
+        and builds_on(design, each.piece, lower)
+        and any base in bases { covers(design, lower, base) }
+    }
+  }
+
   claim @revision == old @revision and identical(@authors, old @authors)
 
   affected = coverage.built_on(design, bases)
@@ -283,8 +315,9 @@ fn Review.withdraw(edit self, design: Design, bases: Set<Piece>) -> List<Withdra
   withdrawals
 }
 
+// The list has each approval that was taken away, just once, and no other.
 spec fn lists_withdrawals(withdrawals: [Withdrawal], before: Review, after: Review) -> Bool {
-  every piece: Piece {
+  withdrawals.all_distinct(each => each.piece) and every piece: Piece {
     (any each in withdrawals { each.piece == piece })
       == (before.approvals.has(piece) and not after.approvals.has(piece))
   }

@@ -87,7 +87,12 @@ test "a colleague's later revision doesn't let an author approve" {
 
 test "a rejection withdraws the piece and all that's built on it" {
   var review = approved_flat()
-  expect review.reject(flat(), :branch("east")).size == 3
+  expect review.reject(flat(), :branch("east")) == [
+    Withdrawal { piece: :branch("east"), built_on: none },
+    Withdrawal { piece: :branch("trunk"), built_on: :branch("east") },
+    Withdrawal { piece: :system, built_on: :branch("east") },
+  ]
+
   expect review.standing()
     == ["room:bedroom", "room:bathroom", "room:study", "branch:west", "branch:exhaust"]
 }

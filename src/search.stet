@@ -62,7 +62,8 @@ pub spec fn are_true_trails<T: Key + Copy>(
   every item, trail in reached {
     match trail.via {
       none => starts.has(item) and trail.steps == 0
-      some(via) => edges.has((via, item))
+      some(via) => not starts.has(item)
+        and edges.has((via, item))
         and reached.get(via) is some(earlier)
         and trail.steps == earlier.steps + 1
     }
