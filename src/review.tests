@@ -1,5 +1,5 @@
-import json
 import ./design { AirflowKind, LitresPerSecond }
+import ./model { Answer, Model }
 import ./samples { bottom_up, flat, flat_with_flow }
 
 fn first_review() -> Review { Review { revision: 1, authors: Set.of(["ann"]) } }
@@ -97,58 +97,6 @@ test "a rejection withdraws the piece and all that's built on it" {
     == ["room:bedroom", "room:bathroom", "room:study", "branch:west", "branch:exhaust"]
 }
 
-// A slow model, written from the spec's words, which calls none of the code that it checks. An
-// approval remembers every input that it depended on, and stands for as long as those are the same.
-type Model { design: Design, approved: Map<Text, List<Text>> = Map() }
-
-fn Model.owner(self, node: Str) -> Text {
-  match @design.nodes.get(node) {
-    none => "nobody"
-    some(:room(_)) => "room:{node}"
-    some(:junction(ductwork)) | some(:fan(ductwork)) => "branch:{ductwork.branch}"
-  }
-}
-
-fn Model.nodes_under(self, piece: Str) -> List<Name> {
-  var owners: List<Text> = [piece]
-  for _ in 0..@design.nodes.size {
-    for _, airflow in @design.airflows {
-      (from, to) = (@owner(airflow.from), @owner(airflow.to))
-      if airflow.kind is :supply and owners.has(from) and to != "nobody" { owners.push_unique(to) }
-      if airflow.kind is :extract and owners.has(to) and from != "nobody" {
-        owners.push_unique(from)
-      }
-    }
-  }
-
-  @design.nodes.keys().filter(node => piece == "system" or owners.has(@owner(node)))
-}
-
-fn Model.inputs(self, piece: Str) -> List<Text> {
-  var inputs: List<Text> = ["{@design.tolerance}"]
-  for node in @nodes_under(piece) {
-    inputs.push("{node} {json.encode(@design.nodes[node])}")
-    for name, airflow in @design.airflows {
-      if airflow.from == node or airflow.to == node { inputs.push("{name} {json.encode(airflow)}") }
-    }
-  }
-
-  inputs.sorted()
-}
-
-fn Model.can_approve(self, piece: Str) -> Bool {
-  nodes = @nodes_under(piece)
-  not nodes.is_empty() and not @approved.has(piece) and nodes.all(node => {
-    var net = 0
-    for _, airflow in @design.airflows {
-      if airflow.to == node { net += airflow.flow.units }
-      if airflow.from == node { net -= airflow.flow.units }
-    }
-
-    net.abs() <= @design.tolerance.units and (@owner(node) == piece or @approved.has(@owner(node)))
-  })
-}
-
 type Pick = Int where 0 <= it < 8
 
 type Step =
@@ -181,36 +129,61 @@ fn edited(design: Design, step: Step) -> Design {
   next
 }
 
-test "the standing approvals match a slow model's" (steps: List<Step>) {
+fn Review.answer(edit self, design: Design, piece: Str) -> Answer {
+  match @try_piece(design, piece) {
+    none => :approved
+    some(:no_such_piece) => :no_such_piece
+    some(:already_approved) => :already_approved
+    some(:unbalanced(found)) => :unbalanced(found)
+    some(:waiting_for(missing)) => :waiting_for(missing.map(lower => "{lower}").sorted())
+    some(:own_work | :outdated) => panic("Rita revises nothing, and names the latest revision")
+  }
+}
+
+// Each lost approval is listed once. Unless it's one of `causes`, it names a piece directly under
+// it that lost its approval too.
+fn expect_true_withdrawals(listed: [Withdrawal], was: Model, now: Model, causes: [Text]) {
+  lost = was.standing().filter(piece => not now.approved.has(piece))
+  expect listed.map(each => "{each.piece}").sorted() == lost
+  for each in listed {
+    expect (each.built_on is none) == causes.has("{each.piece}")
+    if each.built_on is some(lower) {
+      expect was.directly_under("{each.piece}").has("{lower}") and lost.has("{lower}")
+    }
+  }
+}
+
+fn revise_both(edit review: Review, edit model: Model, next: Design) {
+  is_accepted = next.faults().is_empty() and pieces.circular_branches(next).is_empty()
+  expect is_accepted == Model { design: next }.is_valid()
+  if not is_accepted { return }
+
+  was = copy model
+  model.revise(next)
+  changed = was.pieces().filter(piece => was.own_inputs(piece) != model.own_inputs(piece))
+  expect_true_withdrawals(review.revise(was.design, next, "ann"), was, model, changed)
+}
+
+fn reject_in_both(edit review: Review, edit model: Model, text: Str) {
+  was = copy model
+  model.reject(text)
+  piece = Piece.read(text) else panic("that isn't a piece")
+  expect_true_withdrawals(review.reject(model.design, piece), was, model, [text])
+}
+
+test "each answer, withdrawal and standing approval matches a slow model's" (steps: List<Step>) {
   var review = approved_flat(), model = Model { design: flat() }
-  for piece in bottom_up { model.approved[piece] = model.inputs(piece) }
+  for piece in bottom_up { expect model.approve(piece) == :approved }
 
   for step in steps {
-    next = edited(model.design, step)
-
-    // The service refuses such a design.
-    if not next.faults().is_empty() or not pieces.circular_branches(next).is_empty() { continue }
-
-    _ = review.revise(model.design, next, "ann")
-    model.design = next
-    model.approved = model.approved.filter((piece, inputs) => model.inputs(piece) == inputs)
-
-    if step is :reject(at) and not model.nodes_under(bottom_up[at]).is_empty() {
-      rejected = bottom_up[at]
-      _ = review.reject(model.design, Piece.read(rejected) else panic("that isn't a piece"))
-      model.approved = model.approved.filter((piece, _) => {
-        piece != rejected
-          and not model.nodes_under(piece).any(node => model.owner(node) == rejected)
-      })
-    }
-
-    if step is :approve_what_can_be {
-      for piece in bottom_up {
-        expect (review.try_piece(model.design, piece) is none) == model.can_approve(piece)
-        if model.can_approve(piece) { model.approved[piece] = model.inputs(piece) }
+    match step {
+      :reject(at) => reject_in_both(edit review, edit model, bottom_up[at])
+      :approve_what_can_be => for piece in bottom_up {
+        expect review.answer(model.design, piece) == model.approve(piece)
       }
+      else => revise_both(edit review, edit model, edited(model.design, step))
     }
 
-    expect review.standing().sorted() == model.approved.keys().sorted()
+    expect review.standing().sorted() == model.standing()
   }
 }

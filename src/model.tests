@@ -1,0 +1,139 @@
+// A slow model, written from the spec's words, which calls none of the code that it checks. An
+// approval remembers every input that it depended on, and stands for as long as those are the same.
+import json
+import ./balance { Imbalance }
+import ./design { Airflow, Design, LitresPerSecond, Name }
+
+// Pieces are named as they are in a request.
+pub data Model { design: Design, approved: Map<Text, List<Text>> = Map() }
+
+pub fn Model.owner(self, node: Str) -> Text {
+  match @design.nodes.get(node) {
+    none => "nobody"
+    some(:room(_)) => "room:{node}"
+    some(:junction(ductwork)) | some(:fan(ductwork)) => "branch:{ductwork.branch}"
+  }
+}
+
+pub fn Model.pieces(self) -> List<Text> {
+  if @design.nodes.is_empty() { return [] }
+  Set.of(@design.nodes.keys().map(node => @owner(node))).keys() + ["system"]
+}
+
+pub fn Model.directly_under(self, piece: Str) -> List<Text> {
+  if piece == "system" { return @pieces().filter(other => other != piece) }
+
+  var served = List<Text>()
+  for _, airflow in @design.airflows {
+    if airflow.kind is :supply and @owner(airflow.from) == piece {
+      served.push_unique(@owner(airflow.to))
+    }
+
+    if airflow.kind is :extract and @owner(airflow.to) == piece {
+      served.push_unique(@owner(airflow.from))
+    }
+  }
+
+  served.filter(other => other != piece and other != "nobody")
+}
+
+fn Model.all_under(self, piece: Str) -> List<Text> {
+  var found = @directly_under(piece), done = 0
+  while done < found.size {
+    for lower in @directly_under(found[done]) { found.push_unique(lower) }
+    done += 1
+  }
+
+  found
+}
+
+fn Model.covered_nodes(self, piece: Str) -> List<Name> {
+  owners = @all_under(piece) + [piece]
+  @design.nodes.keys().filter(node => owners.has(@owner(node)))
+}
+
+fn Model.inputs_at(self, nodes: [Name]) -> List<Text> {
+  var inputs: List<Text> = ["{@design.tolerance}"]
+  for node in nodes {
+    inputs.push("node {node} {json.encode(@design.nodes[node])}")
+  }
+
+  for name, airflow in @design.airflows {
+    if nodes.has(airflow.from) or nodes.has(airflow.to) {
+      inputs.push("airflow {name} {json.encode(airflow)}")
+    }
+  }
+
+  inputs.sorted()
+}
+
+fn Model.inputs(self, piece: Str) -> List<Text> { @inputs_at(@covered_nodes(piece)) }
+
+pub fn Model.own_inputs(self, piece: Str) -> List<Text> {
+  @inputs_at(@design.nodes.keys().filter(node => piece == "system" or @owner(node) == piece))
+}
+
+// README.md's table of what each kind of airflow may join.
+pub fn Model.fits(self, airflow: Airflow) -> Bool {
+  (from, to) = (@owner(airflow.from), @owner(airflow.to))
+  (from_room, to_room) = (from.starts_with("room:"), to.starts_with("room:"))
+  airflow.from != airflow.to and match airflow.kind {
+    :supply => (airflow.from == "outdoors" or from.starts_with("branch:")) and to != "nobody"
+    :extract => from != "nobody" and (airflow.to == "outdoors" or to.starts_with("branch:"))
+    :transfer => from_room and to_room
+  }
+}
+
+pub fn Model.is_valid(self) -> Bool {
+  not @design.nodes.has("outdoors")
+    and @design.airflows.all((_, airflow) => @fits(airflow))
+    and @pieces().all(piece => not @all_under(piece).has(piece))
+}
+
+pub fn Model.imbalances(self, piece: Str) -> List<Imbalance> {
+  @covered_nodes(piece).filter_map(node => {
+    var air_in: LitresPerSecond = 0, air_out: LitresPerSecond = 0
+    for _, airflow in @design.airflows {
+      if airflow.to == node { air_in += airflow.flow }
+      if airflow.from == node { air_out += airflow.flow }
+    }
+
+    if air_in <= air_out + @design.tolerance and air_out <= air_in + @design.tolerance {
+      return none
+    }
+
+    Imbalance { node, air_in, air_out, difference: air_in - air_out }
+  })
+}
+
+// What a reviewer is told, with the pieces that are waited for in sorted order.
+pub type Answer =
+  | approved
+  | no_such_piece
+  | already_approved
+  | unbalanced(List<Imbalance>)
+  | waiting_for(List<Text>)
+
+pub fn Model.approve(edit self, piece: Str) -> Answer {
+  if not @pieces().has(piece) { return :no_such_piece }
+  if @approved.has(piece) { return :already_approved }
+  if not @imbalances(piece).is_empty() { return :unbalanced(@imbalances(piece)) }
+  if @all_under(piece).any(lower => not @approved.has(lower)) {
+    return :waiting_for(@directly_under(piece).filter(lower => not @approved.has(lower)).sorted())
+  }
+
+  @approved[piece] = @inputs(piece)
+  :approved
+}
+
+pub fn Model.revise(edit self, next: Design) {
+  @design = next
+  @approved = @approved.filter((piece, inputs) => @inputs(piece) == inputs)
+}
+
+pub fn Model.reject(edit self, rejected: Str) {
+  @approved =
+    @approved.filter((piece, _) => piece != rejected and not @all_under(piece).has(rejected))
+}
+
+pub fn Model.standing(self) -> List<Text> { @approved.keys().sorted() }
