@@ -1,6 +1,6 @@
-import ./design { AirflowKind, LitresPerSecond }
+import ./edits { Building, Edit, NodeKind, Pick, edited, picked }
 import ./model { Answer, Model }
-import ./samples { bottom_up, flat, flat_with_flow }
+import ./samples { bottom_up, flat, flat_with_flow, office, room }
 
 fn first_review() -> Review { Review { revision: 1, authors: Set.of(["ann"]) } }
 
@@ -97,38 +97,6 @@ test "a rejection withdraws the piece and all that's built on it" {
     == ["room:bedroom", "room:bathroom", "room:study", "branch:west", "branch:exhaust"]
 }
 
-type Pick = Int where 0 <= it < 8
-
-type Step =
-  | nudge(airflow: Pick, by: Pick)
-  | connect(kind: AirflowKind, from: Pick, to: Pick)
-  | disconnect(Pick)
-  | move_ductwork(node: Pick, branch: Pick)
-  | set_tolerance(Pick)
-  | reject(Pick)
-  | approve_what_can_be
-
-fn edited(design: Design, step: Step) -> Design {
-  var next = copy design
-  (nodes, airflows) = (flat().nodes.keys(), flat().airflows.keys())
-  match step {
-    :nudge(at, by) => if edit next.airflows.get(airflows[at]) is some(airflow) {
-      airflow.flow += LitresPerSecond.units(by * 10)
-    }
-    :connect(kind, from, to) => {
-      next.airflows["extra-{from}"] = samples.airflow(kind, nodes[from], nodes[to], 0.1)
-    }
-    :disconnect(at) => { next.airflows.swap_remove(airflows[at]) }
-    :move_ductwork(at, branch) => {
-      next.nodes[nodes[at]] = samples.junction(["east", "west", "trunk", "exhaust"][branch % 4])
-    }
-    :set_tolerance(tenths) => next.tolerance = LitresPerSecond.units(tenths * 10)
-    :reject(_) | :approve_what_can_be => {}
-  }
-
-  next
-}
-
 fn Review.answer(edit self, design: Design, piece: Str) -> Answer {
   match @try_piece(design, piece) {
     none => :approved
@@ -171,19 +139,66 @@ fn reject_in_both(edit review: Review, edit model: Model, text: Str) {
   expect_true_withdrawals(review.reject(model.design, piece), was, model, [text])
 }
 
-test "each answer, withdrawal and standing approval matches a slow model's" (steps: List<Step>) {
-  var review = approved_flat(), model = Model { design: flat() }
-  for piece in bottom_up { expect model.approve(piece) == :approved }
+// Tries each piece that isn't approved, in no helpful order, until none can be.
+fn approve_in_both(edit review: Review, edit model: Model) {
+  loop {
+    count = model.approved.size
+    for piece in model.pieces().filter(piece => not model.approved.has(piece)) {
+      expect review.answer(model.design, piece) == model.approve(piece)
+    }
 
+    if model.approved.size == count { return }
+  }
+}
+
+fn approved_building(building: Building) -> (Review, Model) {
+  var review = first_review(), model = Model { design: building.design() }
+  approve_in_both(edit review, edit model)
+  expect review.standing().sorted() == model.pieces().sorted()
+  (review, model)
+}
+
+type Edits = List<Edit> where 1 <= it.size <= 3
+type Step = revise(Edits) | approve(Pick) | approve_all | reject(Pick)
+
+test "each answer, withdrawal and standing approval matches a slow model's" (
+  building: Building,
+  steps: List<Step>,
+) {
+  var (review, model) = approved_building(building)
   for step in steps {
+    pieces = model.pieces()
     match step {
-      :reject(at) => reject_in_both(edit review, edit model, bottom_up[at])
-      :approve_what_can_be => for piece in bottom_up {
+      :revise(changes) => revise_both(edit review, edit model, edited(model.design, changes))
+      :approve(at) => {
+        piece = picked(pieces + ["room:attic", "system"], at)
         expect review.answer(model.design, piece) == model.approve(piece)
       }
-      else => revise_both(edit review, edit model, edited(model.design, step))
+      :approve_all => approve_in_both(edit review, edit model)
+      :reject(at) => if not pieces.is_empty() {
+        reject_in_both(edit review, edit model, picked(pieces, at))
+      }
     }
 
     expect review.standing().sorted() == model.standing()
   }
+}
+
+// Generated steps could miss one of these.
+test "adding, removing, annotating or converting any one node matches the slow model" {
+  var (review, model) = approved_building(each(Building.flat, :office))
+  node = each(0..8)
+  changes: List<Edit> = [:remove_node(node, false), :note_on_node(node, true)]
+    + NodeKind.all.flat_map(kind => [Edit.add_node(node, kind, 0), :turn_into(node, kind, 0)])
+  revise_both(edit review, edit model, edited(model.design, [changes[each(0..changes.size)]]))
+  expect review.standing().sorted() == model.standing()
+  approve_in_both(edit review, edit model)
+}
+
+test "a junction that becomes a room withdraws the branches on both sides, whose ducts are the same" {
+  var (review, _) = approved_building(:office)
+  var next = office()
+  next.nodes["plenum"] = room()
+  _ = review.revise(office(), next, "ann")
+  expect review.standing() == ["room:hall", "room:cupboard"]
 }

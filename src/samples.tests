@@ -52,3 +52,37 @@ pub const bottom_up: List<Text> = [
   "room:bedroom", "room:bathroom", "room:study", "branch:east", "branch:west", "branch:exhaust",
   "branch:trunk", "system",
 ]
+
+// An office that balances exactly, and has what the flat lacks: a ring duct, a room that's named
+// like a branch, extract through two branches, and a plenum that two branches build on. Air only
+// passes through the plenum as it would through a room, so it can become one with no other change.
+//
+//   outdoors > ahu > ring-a > ring-b > hall ----> grille > roof-fan > outdoors
+//                    ring-a < ring-b > plenum --> grille
+pub fn office() -> Design {
+  Design {
+    tolerance: 0.2,
+    nodes: Map.of_pairs([
+      ("roof-fan", fan("roof")),
+      ("grille", junction("hall")),
+      ("plenum", junction("void")),
+      ("hall", room()),
+      ("cupboard", room()),
+      ("ring-a", junction("ring")),
+      ("ring-b", junction("ring")),
+      ("ahu", fan("plant")),
+    ]),
+    airflows: Map.of_pairs([
+      ("intake", airflow(:supply, "outdoors", "ahu", 40)),
+      ("feed", airflow(:supply, "ahu", "ring-a", 40)),
+      ("ring-out", airflow(:supply, "ring-a", "ring-b", 45)),
+      ("ring-back", airflow(:supply, "ring-b", "ring-a", 5)),
+      ("hall-supply", airflow(:supply, "ring-b", "hall", 25)),
+      ("plenum-supply", airflow(:supply, "ring-b", "plenum", 15)),
+      ("hall-extract", airflow(:extract, "hall", "grille", 25)),
+      ("plenum-extract", airflow(:extract, "plenum", "grille", 15)),
+      ("stack", airflow(:extract, "grille", "roof-fan", 40)),
+      ("roof", airflow(:extract, "roof-fan", "outdoors", 40)),
+    ]),
+  }
+}
