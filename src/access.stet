@@ -1,6 +1,7 @@
 // Who may do what in a project. Handlers get a project from here, and don't test roles themselves.
 import error
 import server/http { SignedIn }
+import server/saved_state { Tx }
 import ./state { administrator_role, Project, Role, State }
 
 pub type Action = read_approved | read_work | revise | decide
@@ -13,24 +14,42 @@ table may(role: Role, action: Action) -> Bool {
   _                      | _              => false
 }
 
-pub fn is_administrator(caller: SignedIn<Text>) -> Bool { caller.role >= administrator_role }
+// Whoever a request is for.
+pub data Person { name: Text, is_administrator: Bool }
+
+pub fn reader(caller: SignedIn<Text>) -> Person {
+  Person { name: caller.id, is_administrator: caller.role >= administrator_role }
+}
+
+// A write uses this, since `State.rules` is about the change's user, and a proof doesn't know that
+// the caller is the same person.
+pub fn writer(tx: Tx) -> Person {
+  Person { name: tx.user_id, is_administrator: tx.role >= administrator_role }
+}
 
 // The administrator may read any project. To an outsider, a project doesn't exist.
-pub fn project(state: State, caller: SignedIn<Text>, id: Str, action: Action) -> Project {
-  spec role = state.roles.row((id, caller.id))
-  claim if succeeds {
+pub fn project(state: State, person: Person, id: Str, action: Action) -> Project {
+  spec role = state.roles.row((id, person.name))
+  spec is_permitted = if person.is_administrator {
+    action is :read_approved | :read_work
+  } else {
     match action {
-      :read_approved => role is not none or caller.role >= administrator_role
-      :read_work => role is some(:engineer | :reviewer) or caller.role >= administrator_role
+      :read_approved => role is not none
+      :read_work => role is some(:engineer | :reviewer)
       :revise => role == :engineer
       :decide => role == :reviewer
     }
   }
 
-  is_allowed = if is_administrator(caller) {
+  claim succeeds == (is_permitted and state.projects.row(id) is not none)
+  claim if succeeds {
+    state.projects.row(id) is some(found) and identical(found, result)
+  }
+
+  is_allowed = if person.is_administrator {
     action is :read_approved | :read_work
   } else {
-    may(error.found(state.roles.get((id, caller.id))), action)
+    may(error.found(state.roles.get((id, person.name))), action)
   }
 
   if not is_allowed {

@@ -40,7 +40,7 @@ data NewApproval is Json { piece: Piece, revision: Int, comment: Comment? }
 fn approve(caller: SignedIn<Text>, request: Request, id: Str, sent: NewApproval) -> Response {
   NewApproval { piece, revision, comment } = sent
   database.write(request, caller, (state, tx) => {
-    var project = access.project(state, caller, id, :decide)
+    var project = access.project(state, access.writer(tx), id, :decide)
     design = state.latest_design(id, project)
     (by, at) = (tx.user_id, tx.now)
     if project.review.approve(design, piece, Approval { by, revision, at }) is some(refusal) {
@@ -90,7 +90,7 @@ data NewRejection is Json { piece: Piece, revision: Int, comment: Comment }
 fn reject(caller: SignedIn<Text>, request: Request, id: Str, sent: NewRejection) -> Response {
   NewRejection { piece, revision, comment } = sent
   database.write(request, caller, (state, tx) => {
-    var project = access.project(state, caller, id, :decide)
+    var project = access.project(state, access.writer(tx), id, :decide)
     if revision != project.review.revision { fail revisions.outdated() }
     design = state.latest_design(id, project)
     if not pieces.pieces_of(design).has(piece) { fail no_such_piece() }
@@ -112,7 +112,7 @@ fn no_such_piece() -> error.Error {
 
 fn list(caller: SignedIn<Text>, request: Request, id: Str, query: PageQuery) -> Page<Entry> {
   database.read(request, state => {
-    _ = access.project(state, caller, id, :read_work)
+    _ = access.project(state, access.reader(caller), id, :read_work)
     page = state.decisions.all()
       .under(id)
       .page(query.from, query.limit, ((_, number), decision) => { some(entry(number, decision)) })

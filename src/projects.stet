@@ -38,14 +38,14 @@ fn add(caller: Staff<Text>, request: Request, new: NewProject) -> Response {
 
 fn list(caller: SignedIn<Text>, request: Request, query: PageQuery) -> Page<Summary> {
   database.read(request, state => {
-    page = if access.is_administrator(caller) {
+    page = if access.reader(caller).is_administrator {
       state.projects.all()
         .page(query.from, query.limit, (id, project) => some(summary(id, project)))
     } else {
       state.roles
         .all_with_key(it => it.user, caller.id)
         .page(query.from, query.limit, ((id, _), _) => {
-          some(summary(id, access.project(state, caller, id, :read_approved)))
+          some(summary(id, access.project(state, access.reader(caller), id, :read_approved)))
         })
     }
 
@@ -63,7 +63,7 @@ data Details is Json {
 
 fn show(caller: SignedIn<Text>, request: Request, id: Str) -> Details {
   database.read(request, state => {
-    project = access.project(state, caller, id, :read_approved)
+    project = access.project(state, access.reader(caller), id, :read_approved)
     Details {
       id,
       name: project.name,

@@ -28,7 +28,7 @@ data Invalid is Json { error: Text = "invalid_design", message: Text, faults: Li
 
 fn submit(caller: SignedIn<Text>, request: Request, id: Str, sent: Submission) -> Response {
   database.write(request, caller, (state, tx) => {
-    project = access.project(state, caller, id, :revise)
+    project = access.project(state, access.writer(tx), id, :revise)
     if sent.based_on != project.review.revision { fail outdated() }
 
     current = state.latest_design(id, project)
@@ -87,7 +87,7 @@ data Listed is Json { revision: Int, by: Text, at: Moment }
 
 fn list(caller: SignedIn<Text>, request: Request, id: Str, query: PageQuery) -> Page<Listed> {
   database.read(request, state => {
-    _ = access.project(state, caller, id, :read_work)
+    _ = access.project(state, access.reader(caller), id, :read_work)
     page = state.revisions.all().under(id).page(query.from, query.limit, ((_, revision), saved) => {
       some(Listed { revision, by: saved.by, at: saved.at })
     })
@@ -107,7 +107,7 @@ data Whole is Json {
 
 fn show(caller: SignedIn<Text>, request: Request, id: Str, number: Int) -> Whole {
   database.read(request, state => {
-    _ = access.project(state, caller, id, :read_work)
+    _ = access.project(state, access.reader(caller), id, :read_work)
     Revision { by, at } = error.found(state.revisions.get((id, number)))
     Design { tolerance, nodes, airflows } =
       state.designs.get((id, number)) else panic("every revision has a design")

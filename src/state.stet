@@ -194,17 +194,38 @@ pub State is saved_state.Stored {
     proved require kept_by_others
 
     by_reviewers = decisions.all_changes(before.decisions, ((id, _), _, decision) => {
-      decision?.verdict == :withdrawn or roles.get((id, tx.user_id)) == :reviewer
+      decision?.verdict == :withdrawn or before.roles.get((id, tx.user_id)) == :reviewer
     })
 
-    tx.guard_rule("only a project's reviewers approve or reject", by_reviewers)
+    kept_by_reviewers = tx.keeps_rule("only a project's reviewers approve or reject", by_reviewers)
+    proved require kept_by_reviewers
 
-    by_engineers = tx.role >= administrator_role
+    by_engineers = designs.all_changes(before.designs, ((id, number), _, design) => {
+      if before.roles.get((id, tx.user_id)) == :engineer { return true }
+      now = design else return true
+      if number == 0 and now.nodes.is_empty() and now.airflows.is_empty() { return true }
+      was = before.designs.get((id, number - 1)) else return false
+      now.nodes == was.nodes and now.airflows == was.airflows
+    })
+
+    kept_by_engineers =
+      tx.keeps_rule("only a project's engineers change its nodes and airflows", by_engineers)
+    proved require kept_by_engineers
+
+    // A new project's first design has no earlier one, so this covers adding a project too.
+    by_administrator = tx.role >= administrator_role
+      or designs.all_changes(before.designs, ((id, number), _, design) => {
+        before.designs.read((id, number - 1), was => was.tolerance) == design?.tolerance
+      })
+
+    tx.guard_rule("only the administrator sets a tolerance", by_administrator)
+
+    may_revise = tx.role >= administrator_role
       or designs.all_changes(
         before.designs,
-        ((id, _), _, _) => roles.get((id, tx.user_id)) == :engineer,
+        ((id, _), _, _) => before.roles.get((id, tx.user_id)) == :engineer,
       )
-    tx.guard_rule("only a project's engineers, or the administrator, revise it", by_engineers)
+    tx.guard_rule("only a project's engineers, or the administrator, revise it", may_revise)
 
     if not tx.skips_proof {
       proved require if before.is_sound() { after.is_sound() }

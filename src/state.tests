@@ -24,7 +24,8 @@ fn decision(verdict: Verdict) -> Decision {
 // Returns the name of the first rule that this edit breaks, or "".
 fn broken_by(user: Str, make_edit: fn(edit State)) -> Text {
   before = start()
-  var after = copy before, tx = saved_state.fake_tx(user, Moment.epoch())
+  role = if user == "Administrator" { administrator_role } else { 0 }
+  var after = copy before, tx = saved_state.fake_tx(user, Moment.epoch(), role)
   make_edit(edit after)
   saved_state.run_rules(before, after, edit tx)
   if tx.broken_rule is some(rule) { "{rule.text()}" } else { "" }
@@ -78,4 +79,17 @@ test "reviewers decide, and engineers revise" {
     .contains("reviewers")
   expect broken_by("ann", state => state.designs.insert(("p", 2), flat())) == ""
   expect broken_by("rita", state => state.designs.insert(("p", 2), flat())).contains("engineers")
+}
+
+test "an engineer can't widen the tolerance, and the administrator can't change anything else" {
+  wider = Design { ..flat(), tolerance: 9 }
+  expect broken_by("Administrator", state => state.designs.insert(("p", 2), wider)) == ""
+  expect broken_by("ann", state => state.designs.insert(("p", 2), wider))
+    == "only the administrator sets a tolerance"
+
+  var emptier = flat()
+  emptier.nodes.swap_remove("study")
+  other = each(flat_with_flow("door", 1), emptier)
+  expect broken_by("Administrator", state => state.designs.insert(("p", 2), other))
+    == "only a project's engineers change its nodes and airflows"
 }

@@ -26,7 +26,7 @@ data Overview is Json {
 
 fn show_pieces(caller: SignedIn<Text>, request: Request, id: Str) -> Overview {
   database.read(request, state => {
-    project = access.project(state, caller, id, :read_work)
+    project = access.project(state, access.reader(caller), id, :read_work)
     design = state.latest_design(id, project)
     var statuses = Map.of(pieces.pieces_of(design).keys(), piece => {
       (piece, PieceStatus { approval: project.review.approvals.get(piece) })
@@ -46,7 +46,7 @@ data Approved is Json { approvals: Map<Piece, Approval>, nodes: Nodes, airflows:
 
 fn show_approved(caller: SignedIn<Text>, request: Request, id: Str) -> Approved {
   database.read(request, state => {
-    project = access.project(state, caller, id, :read_approved)
+    project = access.project(state, access.reader(caller), id, :read_approved)
     approved_part(state.latest_design(id, project), project.review)
   })
 }
