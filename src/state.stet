@@ -1,10 +1,12 @@
 // The stored data, and the rules that every change to it has to follow.
+part history
+
 import error
 import server/saved_state { Tx }
 import server/store
 import ./design { Design }
 import ./pieces { Piece }
-import ./review { Review, Withdrawal, is_affected }
+import ./review { Approval, Review, Withdrawal, is_affected }
 
 // The server library's role for whoever holds ADMIN_TOKEN. Every user has role 0.
 pub const administrator_role = 1
@@ -78,33 +80,6 @@ pub const database = saved_state.Database<State>.new()
 
 pub fn State.latest_design(self, id: Str, project: Project) -> Design {
   @designs.get((id, project.review.revision)) else panic("every revision has a design")
-}
-
-// Adds a decision to the project's history. The caller saves the project afterward.
-pub fn State.record(edit self, id: Str, edit project: Project, take decision: Decision) {
-  project.decision_count += 1
-  @decisions.insert((id, project.decision_count), decision)
-}
-
-pub fn State.record_withdrawals(
-  edit self,
-  tx: Tx,
-  id: Str,
-  edit project: Project,
-  withdrawals: [Withdrawal],
-) {
-  revision = project.review.revision
-  for withdrawal in withdrawals {
-    Withdrawal { piece, built_on } = withdrawal
-    @record(id, edit project, Decision {
-      piece,
-      verdict: :withdrawn,
-      revision,
-      by: tx.user_id,
-      at: tx.now,
-      built_on,
-    })
-  }
 }
 
 // In every project, each standing approval is sound in the latest design.
@@ -192,6 +167,20 @@ pub State is saved_state.Stored {
     kept_by_others =
       tx.keeps_rule("nobody approves their own work or an outdated revision", by_others)
     proved require kept_by_others
+
+    signed = decisions.all_changes(before.decisions, (key, _, decision) => {
+      is_signed(before, after, tx, key, decision else return true)
+    })
+
+    kept_signed = tx.keeps_rule("a decision has its true number, author, time and revision", signed)
+    proved require kept_signed
+
+    happened = decisions.all_changes(before.decisions, ((id, _), _, decision) => {
+      took_effect(before, after, id, decision else return true)
+    })
+
+    kept_happened = tx.keeps_rule("a decision is only stored if it takes effect", happened)
+    proved require kept_happened
 
     by_reviewers = decisions.all_changes(before.decisions, ((id, _), _, decision) => {
       decision?.verdict == :withdrawn or before.roles.get((id, tx.user_id)) == :reviewer

@@ -1,24 +1,44 @@
 // These tests break each rule in `State.rules` on purpose. The routes never do, so nothing else
 // would notice if a rule were weakened.
-import ./review { Approval }
+import ./design { Name }
 import ./samples { flat, flat_with_flow }
 
-// Ann has saved revision 1 of the project "p", which Rita reviews.
+// Ann has saved revision 1 of the project "p", and Rita has approved its bedroom.
 fn start() -> State {
   var state = State {}, review = Review()
   _ = review.revise(Design { tolerance: 0.5 }, flat(), "ann")
   state.users.insert("ann", User { token_hash: "hash" })
   state.roles.insert(("p", "ann"), :engineer)
   state.roles.insert(("p", "rita"), :reviewer)
+  state.roles.insert(("p", "ian"), :installer)
   state.projects.insert("p", Project { name: "Flat", review })
   state.revisions.insert(("p", 1), Revision { by: "ann", at: Moment.epoch() })
   state.designs.insert(("p", 1), flat())
-  state.decisions.insert(("p", 1), decision(:rejected))
+  approve(edit state, "bedroom", "rita")
   state
 }
 
-fn decision(verdict: Verdict) -> Decision {
-  Decision { piece: :room("study"), verdict, revision: 1, by: "rita", at: Moment.epoch() }
+fn decision(verdict: Verdict, room: Name = "study", by: Str = "rita") -> Decision {
+  Decision { piece: :room(room), verdict, revision: 1, by, at: Moment.epoch() }
+}
+
+fn store(edit state: State, new: Decision) {
+  var project = state.projects.get("p") else panic("the project is missing")
+  state.record("p", edit project, new)
+  state.projects.put("p", project)
+}
+
+fn add_approval(edit state: State, room: Name, by: Str) {
+  approval = Approval { by, revision: 1, at: Moment.epoch() }
+  edit_review(edit state, review => {
+    expect review.approve(flat(), :room(room), approval) is none
+  })
+}
+
+// This does all that the route does.
+fn approve(edit state: State, room: Name, by: Str) {
+  add_approval(edit state, room, by)
+  store(edit state, decision(:approved, room, by))
 }
 
 // Returns the name of the first rule that this edit breaks, or "".
@@ -62,23 +82,49 @@ test "a revision is credited to whoever saves it" {
 }
 
 test "an author can't approve under another name" {
-  approval = Approval { by: "rita", revision: 1, at: Moment.epoch() }
-  for (user, expected) in [
-    ("rita", ""),
-    ("ann", "nobody approves their own work or an outdated revision"),
-  ] {
-    expect broken_by(user, state => edit_review(edit state, review => {
-      expect review.approve(flat(), :room("study"), approval) is none
-    })) == expected
-  }
+  expect broken_by("rita", state => approve(edit state, "study", "rita")) == ""
+  expect broken_by("ann", state => approve(edit state, "study", "rita"))
+    == "nobody approves their own work or an outdated revision"
 }
 
 test "reviewers decide, and engineers revise" {
-  expect broken_by("rita", state => state.decisions.insert(("p", 2), decision(:approved))) == ""
-  expect broken_by("ann", state => state.decisions.insert(("p", 2), decision(:approved)))
-    .contains("reviewers")
+  rule = "only a project's reviewers approve or reject"
+  other = each("ian", "outsider", "Administrator")
+  expect broken_by(other, state => approve(edit state, "study", other)) == rule
+  expect broken_by("rita", state => store(edit state, decision(:rejected))) == ""
+  for user in [other, "ann"] {
+    expect broken_by(user, state => store(edit state, decision(:rejected, by: user))) == rule
+  }
+
   expect broken_by("ann", state => state.designs.insert(("p", 2), flat())) == ""
   expect broken_by("rita", state => state.designs.insert(("p", 2), flat())).contains("engineers")
+}
+
+test "a decision can't be misnumbered, backdated or put in someone else's name" {
+  rule = "a decision has its true number, author, time and revision"
+  fair = decision(:rejected)
+  expect broken_by("rita", state => state.decisions.insert(("p", each(0, 2)), fair)) == rule
+  for false_one in [
+    Decision { ..fair, by: "ann" },
+    Decision { ..fair, at: Moment.epoch() - 1h },
+    Decision { ..fair, revision: 0 },
+  ] {
+    expect broken_by("rita", state => store(edit state, false_one)) == rule
+  }
+}
+
+test "a decision that changed nothing can't be stored" {
+  user = each("rita", "outsider")
+  for (verdict, room) in [
+    (Verdict.withdrawn, "bedroom"),
+    (:withdrawn, "study"),
+    (:approved, "bedroom"),
+    (:approved, "study"),
+    (:rejected, "bedroom"),
+  ] {
+    expect broken_by(user, state => store(edit state, decision(verdict, room, user)))
+      == "a decision is only stored if it takes effect"
+  }
 }
 
 test "an engineer can't widen the tolerance, and the administrator can't change anything else" {
