@@ -14,8 +14,34 @@ pub fn State.record_withdrawals(
   edit project: Project,
   withdrawals: [Withdrawal],
 ) {
+  spec done = old project.decision_count
+  claim project.decision_count == done + withdrawals.size
+  claim every number: Int {
+    if number <= done {
+      @decisions.row((id, number)) == (old @decisions).row((id, number))
+    } else if number <= project.decision_count {
+      @has_withdrawal((id, number), withdrawals[number - done - 1])
+    }
+  }
+
+  claim every each in withdrawals {
+    any number: Int {
+      done < number <= project.decision_count and @has_withdrawal((id, number), each)
+    }
+  }
+
   revision = project.review.revision
-  for withdrawal in withdrawals {
+  for at, withdrawal in withdrawals {
+    invariant project.decision_count == done + at
+    invariant every i in 0..at { @has_withdrawal((id, done + i + 1), withdrawals[i]) }
+    invariant every number: Int {
+      if number <= done {
+        @decisions.row((id, number)) == (old @decisions).row((id, number))
+      } else if number <= project.decision_count {
+        @has_withdrawal((id, number), withdrawals[number - done - 1])
+      }
+    }
+
     Withdrawal { piece, built_on } = withdrawal
     @record(id, edit project, Decision {
       piece,
@@ -26,6 +52,13 @@ pub fn State.record_withdrawals(
       built_on,
     })
   }
+}
+
+spec fn State.has_withdrawal(self, key: (Text, Int), withdrawal: Withdrawal) -> Bool {
+  @decisions.row(key) is some(decision)
+    and decision.verdict is :withdrawn
+    and decision.piece == withdrawal.piece
+    and decision.built_on == withdrawal.built_on
 }
 
 // What follows is for `State.rules`. It calls nothing above, so a slip there can't hide in both.
@@ -56,4 +89,92 @@ fn took_effect(before: State, after: State, id: Str, decision: Decision) -> Bool
     :withdrawn => was is not none and now is none
     :rejected => now is none
   }
+}
+
+type Outcome = (Piece, Verdict)
+
+spec fn State.outcome(self, id: Str, number: Int) -> Outcome? {
+  @decisions.row((id, number)).map(decision => (decision.piece, decision.verdict))
+}
+
+// Returns what the decisions after `done` and up to `last` say, or none if one is missing or
+// repeats another.
+fn State.outcomes(self, id: Str, done: Int, last: Int) -> Set<Outcome>? {
+  claim (result is not none) == every number: Int {
+    if done < number <= last { @is_fresh(id, done, number) }
+  }
+
+  claim if result is some(found) {
+    every outcome: Outcome {
+      found.has(outcome)
+        == any number: Int { done < number <= last and @outcome(id, number) == outcome }
+    }
+  }
+
+  claim every number: Int {
+    if done < number <= last
+        and result is some(found)
+        and @decisions.row((id, number)) is some(decision) {
+      found.has((decision.piece, decision.verdict))
+    }
+  }
+
+  var found = Set<Outcome>(), at = done
+  while at < last {
+    invariant done <= at <= max(done, last)
+    invariant every number: Int {
+      if done < number <= at { @is_fresh(id, done, number) }
+    }
+
+    invariant every outcome: Outcome {
+      found.has(outcome)
+        == any number: Int { done < number <= at and @outcome(id, number) == outcome }
+    }
+
+    at += 1
+    spec is_fresh = @is_fresh(id, done, at)
+    Decision { piece, verdict, .. } = try @decisions.get((id, at))
+    if found.has((piece, verdict)) { return none }
+    found.add((piece, verdict))
+  }
+
+  found
+}
+
+spec fn State.is_fresh(self, id: Str, done: Int, number: Int) -> Bool {
+  @outcome(id, number) is not none and every earlier: Int {
+    if done < earlier < number { @outcome(id, earlier) != @outcome(id, number) }
+  }
+}
+
+// Whether these outcomes have each approval that was given or taken away.
+fn accounts_for(outcomes: Set<Outcome>, was: Review, now: Review) -> Bool {
+  now.approvals.all((piece, approval) => {
+    was.approvals.get(piece) == approval or outcomes.has((piece, :approved))
+  })
+    and was.approvals.all((piece, _) => {
+      now.approvals.has(piece) or outcomes.has((piece, :withdrawn))
+    })
+}
+
+// Whether the change revised the design or rejected a piece, if it took any approval away.
+fn has_cause(outcomes: Set<Outcome>, was: Review, now: Review) -> Bool {
+  now.revision != was.revision
+    or outcomes.any(((_, verdict)) => verdict is :rejected)
+    or was.approvals.all((piece, _) => now.approvals.has(piece))
+}
+
+// Tests each project that the change added or edited, given its new decisions and its review before
+// and after.
+inline fn all_reviews(
+  before: State,
+  after: State,
+  rule: fn(Set<Outcome>, Review, Review) -> Bool,
+) -> Bool {
+  after.projects.all_changes(before.projects, (id, old_project, new_project) => {
+    now = new_project else return true
+    was = old_project else Project { name: now.name, review: Review() }
+    outcomes = after.outcomes(id, was.decision_count, now.decision_count) else return false
+    was.decision_count <= now.decision_count and rule(outcomes, was.review, now.review)
+  })
 }

@@ -182,6 +182,14 @@ pub State is saved_state.Stored {
     kept_happened = tx.keeps_rule("a decision is only stored if it takes effect", happened)
     proved require kept_happened
 
+    recorded = all_reviews(before, after, accounts_for)
+    kept_recorded = tx.keeps_rule("each approval and withdrawal is stored, once", recorded)
+    proved require kept_recorded
+
+    caused = all_reviews(before, after, has_cause)
+    kept_caused = tx.keeps_rule("only a revision or a rejection withdraws an approval", caused)
+    proved require kept_caused
+
     by_reviewers = decisions.all_changes(before.decisions, ((id, _), _, decision) => {
       decision?.verdict == :withdrawn or before.roles.get((id, tx.user_id)) == :reviewer
     })

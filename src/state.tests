@@ -35,6 +35,10 @@ fn add_approval(edit state: State, room: Name, by: Str) {
   })
 }
 
+fn take_approval(edit state: State, room: Name) {
+  edit_review(edit state, review => { _ = review.reject(flat(), :room(room)) })
+}
+
 // This does all that the route does.
 fn approve(edit state: State, room: Name, by: Str) {
   add_approval(edit state, room, by)
@@ -74,7 +78,7 @@ test "a revision is credited to whoever saves it" {
   revise = "whoever revises a design is its author for good"
   for (user, expected) in [("bo", ""), ("rita", revise)] {
     expect broken_by(user, state => edit_review(edit state, review => {
-      _ = review.revise(flat(), flat_with_flow("door", 1), "bo")
+      _ = review.revise(flat(), flat_with_flow("study-vent", 1), "bo")
     })) == expected
   }
 
@@ -124,6 +128,53 @@ test "a decision that changed nothing can't be stored" {
   ] {
     expect broken_by(user, state => store(edit state, decision(verdict, room, user)))
       == "a decision is only stored if it takes effect"
+  }
+}
+
+test "no approval is given or taken away without a decision in the history" {
+  rule = "each approval and withdrawal is stored, once"
+  user = each("rita", "outsider")
+  expect broken_by(user, state => add_approval(edit state, "study", user)) == rule
+  expect broken_by(user, state => take_approval(edit state, "bedroom")) == rule
+  expect broken_by(user, state => {
+    take_approval(edit state, "bedroom")
+    store(edit state, decision(:rejected, "bedroom", user))
+  }) == rule
+
+  expect broken_by("outsider", state => {
+    take_approval(edit state, "bedroom")
+    add_approval(edit state, "bedroom", "outsider")
+  }) == rule
+}
+
+test "the history has no repeats and no gaps" {
+  rule = "each approval and withdrawal is stored, once"
+  expect broken_by("rita", state => {
+    approve(edit state, "study", "rita")
+    store(edit state, decision(:approved))
+  }) == rule
+
+  expect broken_by("rita", state => {
+    expect state.projects.update("p", project => project.decision_count = each(0, 2))
+  }) == rule
+}
+
+fn withdraw_bedroom(edit state: State, by: Str) {
+  take_approval(edit state, "bedroom")
+  store(edit state, decision(:withdrawn, "bedroom", by))
+}
+
+test "a withdrawal needs a cause, and a rejection needs a reviewer" {
+  for (user, expected) in [
+    ("rita", ""),
+    ("outsider", "only a project's reviewers approve or reject"),
+  ] {
+    expect broken_by(user, state => withdraw_bedroom(edit state, user))
+      == "only a revision or a rejection withdraws an approval"
+    expect broken_by(user, state => {
+      store(edit state, decision(:rejected, "bedroom", user))
+      withdraw_bedroom(edit state, user)
+    }) == expected
   }
 }
 
