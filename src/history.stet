@@ -67,6 +67,16 @@ fn State.decision_count(self, id: Str) -> Int {
   @projects.read(id, project => project.decision_count) else 0
 }
 
+fn State.revision(self, id: Str) -> Int? { @projects.read(id, project => project.review.revision) }
+
+// Whether the change took the project on to this revision from the one before, or began it at 0.
+fn moves_to(before: State, after: State, id: Str, number: Int) -> Bool {
+  after.revision(id) == number and match before.revision(id) {
+    none => number == 0
+    some(was) => was < number and was + 1 == number
+  }
+}
+
 fn State.approval(self, id: Str, piece: Piece) -> Approval? {
   try @projects.read(id, project => project.review.approvals.get(piece))
 }
@@ -77,7 +87,7 @@ fn is_signed(before: State, after: State, tx: Tx, key: (Text, Int), decision: De
   before.decision_count(id) < number <= after.decision_count(id)
     and decision.by == tx.user_id
     and decision.at == tx.now
-    and after.projects.read(id, project => project.review.revision) == decision.revision
+    and after.revision(id) == decision.revision
 }
 
 // Whether the change did to the piece's approval what the decision says.

@@ -154,6 +154,23 @@ pub State is saved_state.Stored {
     kept_authors = tx.keeps_rule("whoever revises a design is its author for good", authors_stay)
     proved require kept_authors
 
+    in_sequence = projects.all_changes(before.projects, (id, _, _) => {
+      number = after.revision(id) else return true
+      before.revision(id) == number
+        or (moves_to(before, after, id, number)
+          and revisions.has((id, number))
+          and designs.has((id, number)))
+    })
+      and designs.all_changes(before.designs, ((id, number), _, _) => {
+        moves_to(before, after, id, number)
+      })
+      and revisions.all_changes(before.revisions, ((id, number), _, revision) => {
+        moves_to(before, after, id, number) and revision == Revision { by: tx.user_id, at: tx.now }
+      })
+
+    kept_sequence = tx.keeps_rule("each revision is stored in turn, as it was made", in_sequence)
+    proved require kept_sequence
+
     by_others = projects.all_changes(before.projects, (_, old_project, new_project) => {
       review = (new_project else return true).review
       review.approvals.all((piece, approval) => {

@@ -74,15 +74,41 @@ test "history is never rewritten" {
   expect broken_by("rita", state => state.decisions.put(("p", 1), decision(:approved))) == rule
 }
 
+// This does all that the route does.
+fn revise(edit state: State, next: Design, by: Str) {
+  var project = state.projects.get("p") else panic("the project is missing")
+  withdrawals = project.review.revise(flat(), next, by)
+  state.record_withdrawals(saved_state.fake_tx(by, Moment.epoch()), "p", edit project, withdrawals)
+  state.revisions.insert(("p", 2), Revision { by, at: Moment.epoch() })
+  state.designs.insert(("p", 2), next)
+  state.projects.put("p", project)
+}
+
 test "a revision is credited to whoever saves it" {
-  revise = "whoever revises a design is its author for good"
-  for (user, expected) in [("bo", ""), ("rita", revise)] {
-    expect broken_by(user, state => edit_review(edit state, review => {
-      _ = review.revise(flat(), flat_with_flow("study-vent", 1), "bo")
-    })) == expected
+  rule = "whoever revises a design is its author for good"
+  for (user, expected) in [("ann", ""), ("rita", rule)] {
+    expect broken_by(user, state => revise(edit state, flat_with_flow("door", 1), "ann"))
+      == expected
   }
 
-  expect broken_by("ann", state => state.projects.remove("p")) == revise
+  expect broken_by("ann", state => state.projects.remove("p")) == rule
+}
+
+test "a revision is stored whole, under the next number, with its true author and time" {
+  rule = "each revision is stored in turn, as it was made"
+  fair = Revision { by: "ann", at: Moment.epoch() }
+  expect broken_by("ann", state => state.designs.insert(("p", 2), flat())) == rule
+  expect broken_by("ann", state => state.revisions.insert(("p", 2), fair)) == rule
+  expect broken_by("ann", state => {
+    revise(edit state, flat(), "ann")
+    match each(0..5) {
+      0 => state.designs.remove(("p", 2))
+      1 => state.revisions.remove(("p", 2))
+      2 => state.revisions.put(("p", 2), Revision { ..fair, by: "rita" })
+      3 => state.revisions.put(("p", 2), Revision { ..fair, at: Moment.epoch() - 1h })
+      else => edit_review(edit state, review => { _ = review.revise(flat(), flat(), "ann") })
+    }
+  }) == rule
 }
 
 test "an author can't approve under another name" {
@@ -100,8 +126,11 @@ test "reviewers decide, and engineers revise" {
     expect broken_by(user, state => store(edit state, decision(:rejected, by: user))) == rule
   }
 
-  expect broken_by("ann", state => state.designs.insert(("p", 2), flat())) == ""
-  expect broken_by("rita", state => state.designs.insert(("p", 2), flat())).contains("engineers")
+  expect broken_by("ann", state => revise(edit state, flat(), "ann")) == ""
+  for user in ["rita", "ian", "outsider"] {
+    expect broken_by(user, state => revise(edit state, flat(), user))
+      == "only a project's engineers, or the administrator, revise it"
+  }
 }
 
 test "a decision can't be misnumbered, backdated or put in someone else's name" {
@@ -180,13 +209,26 @@ test "a withdrawal needs a cause, and a rejection needs a reviewer" {
 
 test "an engineer can't widen the tolerance, and the administrator can't change anything else" {
   wider = Design { ..flat(), tolerance: 9 }
-  expect broken_by("Administrator", state => state.designs.insert(("p", 2), wider)) == ""
-  expect broken_by("ann", state => state.designs.insert(("p", 2), wider))
+  expect broken_by("Administrator", state => revise(edit state, wider, "Administrator")) == ""
+  expect broken_by("ann", state => revise(edit state, wider, "ann"))
     == "only the administrator sets a tolerance"
 
   var emptier = flat()
   emptier.nodes.swap_remove("study")
   other = each(flat_with_flow("door", 1), emptier)
-  expect broken_by("Administrator", state => state.designs.insert(("p", 2), other))
+  expect broken_by("Administrator", state => revise(edit state, other, "Administrator"))
     == "only a project's engineers change its nodes and airflows"
+}
+
+test "only the administrator adds a project" {
+  for (user, expected) in [
+    ("Administrator", ""),
+    ("ann", "only the administrator sets a tolerance"),
+  ] {
+    expect broken_by(user, state => {
+      state.projects.insert("q", Project { name: "School", review: Review() })
+      state.revisions.insert(("q", 0), Revision { by: user, at: Moment.epoch() })
+      state.designs.insert(("q", 0), Design { tolerance: 1 })
+    }) == expected
+  }
 }
