@@ -28,6 +28,15 @@ pub Piece is Shown, FromText {
 
 // The room or branch that a node is part of. The outdoors is part of none.
 pub fn piece_at(design: Design, node: Name) -> Piece? {
+  // Most other claims call this function, so they rest on this one.
+  claim match result {
+    none => not design.nodes.has(node)
+    some(:room(name)) => name == node and design.nodes.get(node) is some(:room(_))
+    some(:branch(name)) => design.nodes.get(node) is some(:junction(ductwork) | :fan(ductwork))
+      and ductwork.branch == name
+    some(:system) => false
+  }
+
   match try design.nodes.get(node) {
     :room(_) => :room(node)
     :junction(ductwork) | :fan(ductwork) => :branch(ductwork.branch)

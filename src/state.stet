@@ -4,9 +4,10 @@ part history
 import error
 import server/saved_state { Tx }
 import server/store
+import ./coverage { covers }
 import ./design { Design }
-import ./pieces { Piece }
-import ./review { Approval, Review, Withdrawal, is_affected }
+import ./pieces { Piece, builds_on }
+import ./review { Approval, Review, Withdrawal, is_affected, is_changed }
 
 // The server library's role for whoever holds ADMIN_TOKEN. Every user has role 0.
 pub const administrator_role = 1
@@ -111,6 +112,54 @@ spec fn withdraws_exactly(before: State, after: State) -> Bool {
               was.review.approvals.get(piece)
             }
         }
+    }
+  }
+}
+
+// Any other change withdraws the approvals that cover a piece which it rejects, and keeps the
+// others.
+spec fn rejects_exactly(before: State, after: State) -> Bool {
+  every id: Text {
+    if before.projects.row(id) is some(was)
+        and after.projects.row(id) is some(now)
+        and now.review.revision == was.review.revision
+        and before.designs.row((id, was.review.revision)) is some(design) {
+      every piece, approval in was.review.approvals {
+        now.review.approvals.get(piece)
+          == if any number: Int {
+            was.decision_count < number <= now.decision_count
+              and after.outcome(id, number) is some((rejected, :rejected))
+              and covers(design, piece, rejected)
+          } {
+            none
+          } else {
+            some(approval)
+          }
+      }
+    }
+  }
+}
+
+// A stored withdrawal is of a piece that was itself changed or rejected, or else it names one that
+// it was built on directly, and that lost its approval in the same change.
+spec fn gives_true_causes(before: State, after: State) -> Bool {
+  every id: Text, number: Int {
+    if before.projects.row(id) is some(was)
+        and after.projects.row(id) is some(now)
+        and was.decision_count < number <= now.decision_count
+        and after.decisions.row((id, number)) is some(decision)
+        and decision.verdict is :withdrawn
+        and before.designs.row((id, was.review.revision)) is some(old_design)
+        and after.designs.row((id, now.review.revision)) is some(new_design) {
+      match decision.built_on {
+        none => is_changed(old_design, new_design, decision.piece) or any earlier: Int {
+          was.decision_count < earlier < number
+            and after.outcome(id, earlier) == (decision.piece, Verdict.rejected)
+        }
+        some(lower) => builds_on(old_design, decision.piece, lower)
+          and was.review.approvals.has(lower)
+          and not now.review.approvals.has(lower)
+      }
     }
   }
 }
@@ -244,6 +293,8 @@ pub State is saved_state.Stored {
     if not tx.skips_proof {
       proved require if before.is_sound() { after.is_sound() }
       proved require withdraws_exactly(before, after)
+      proved require rejects_exactly(before, after)
+      proved require if before.is_sound() { gives_true_causes(before, after) }
     }
   }
 }
