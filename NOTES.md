@@ -13,6 +13,9 @@
   decision has to name the project's latest revision.
 - **Is a refused request a "decision"?** Here it isn't, and isn't stored. Approvals, rejections and
   withdrawals are.
+- **May an installer know which revision a piece was approved on?** Here they may, as part of its
+  approval, though the number tells them how many revisions came before. They also see the tolerance
+  and the members, and can tell when an approval has gone.
 
 ## Rules that must always hold
 1. Nothing is approved unless air in matches air out, within the project's tolerance, at every
@@ -38,6 +41,8 @@
 - A withdrawn approval never comes back by itself, even if the change is undone.
 - A rejection withdraws the piece's approval and those built on it. It doesn't stop a later approval.
 - An approval stands after its reviewer leaves the project or takes another role.
+- An installer isn't told the latest revision's number, and `…/approved` lists nodes and airflows by
+  name, since the number and the design's own order would both give unapproved work away.
 - A user has one role in each project, and is never deleted. To an outsider, a project gives 404.
 - The administrator can't submit or approve, but issues every token, and so has to be trusted not to
   give one person two names.

@@ -58,3 +58,10 @@ pub fn project(state: State, person: Person, id: Str, action: Action) -> Project
 
   error.found(state.projects.get(id))
 }
+
+// The latest revision's number counts unapproved work, so an installer isn't told it.
+pub fn visible_revision(state: State, person: Person, id: Str, project: Project) -> Int? {
+  may_read_work = person.is_administrator
+    or (state.roles.get((id, person.name)) is some(role) and may(role, :read_work))
+  if may_read_work { project.review.revision } else { none }
+}

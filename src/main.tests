@@ -4,8 +4,10 @@ import tasks
 import server/access_test { Customer }
 import server/request_search
 import server/scenarios { Reply, TestClient, anonymous, as_user, kill, start, wait }
+import server/two_worlds
 import ./design { Design, Room }
-import ./samples { airflow, bottom_up, flat, flat_with_flow }
+import ./edits { edited }
+import ./samples { airflow, bottom_up, flat, flat_with_flow, room }
 
 with scenarios
 
@@ -87,6 +89,7 @@ test "people see a project only while they're members of it" {
     expect details.json_at("tolerance") == "0.50"
     expect details.text_at("members.flat-reviewer") == "reviewer"
     expect home.installer.get("/projects").int_at("items.size") == 1
+    expect home.reviewer.get("/projects").int_at("items.0.revision") == 0
     expect admin().get("/projects").int_at("items.size") == 2
     expect school.engineer.get(home.path).status() == 404
 
@@ -358,6 +361,79 @@ test "whatever fails, a revision and its withdrawals are saved together, and onc
 
     expect retrying.submit(change, 1).int_at("revision") == 2
     expect team.reviewer.get("{team.path}/decisions").int_at("items.size") == 12
+  })
+}
+
+// This leaves the study and the west branch as they were.
+fn secret_draft() -> Design {
+  var draft = flat_with_flow("door", 1)
+  draft.nodes["vault"] = room()
+  draft.nodes["riser"] = samples.fan("plant")
+  draft.airflows.swap_remove("roof")
+  draft
+}
+
+test "an engineer who becomes an installer can't have an old reply repeated" {
+  with_server(() => {
+    team = new_team()
+    retrying = Team { ..team, engineer: team.engineer.with_header("idempotency-key", "k") }
+    draft = flat_with_flow("study-vent", 1)
+    for _ in 0..2 {
+      expect retrying.submit(draft, 0).text_at("imbalances.0.node") == "study"
+    }
+
+    set_role(team.path, "flat-engineer", "installer")
+    expect not retrying.submit(draft, 0).contains("study")
+  })
+}
+
+test "an installer can't tell that unapproved work was saved or rejected" {
+  set_time_limit(5m)
+  two_worlds.run(with_server, worlds => {
+    team = new_team()
+    expect team.submit(flat(), 0).status() == 201
+    for piece in ["room:study", "branch:west"] { expect team.approve(piece, 1).status() == 201 }
+
+    _ = worlds.secretly(owner: team.engineer, outsiders: [team.installer], () => {
+      expect team.submit(secret_draft(), 1).json_at("withdrawn") == "[]"
+      expect team.reject("room:vault", 2).status() == 201
+      saved = team.submit(edited(flat_with_flow("door", 2), [:reverse_order]), 2)
+      expect saved.json_at("withdrawn") == "[]"
+      saved
+    })
+
+    worlds.also_get(["{team.path}/revisions/3", "/projects?limit=1"])
+    try_every_write(team, team.installer)
+  })
+}
+
+// Made-up writes seldom name the right revision and piece together, so these do.
+fn try_every_write(team: Team, person: TestClient) {
+  stranger = Team { ..team, engineer: person, reviewer: person }
+  for revision in 1..=3 {
+    _ = stranger.submit(flat(), revision)
+    for piece in ["room:bedroom", "room:vault"] {
+      _ = stranger.approve(piece, revision)
+      _ = stranger.reject(piece, revision)
+    }
+  }
+}
+
+test "an outsider can't tell that a project exists, or what's done in it" {
+  set_time_limit(5m)
+  two_worlds.run(with_server, worlds => {
+    (home, school) = (new_team("flat"), new_team("school"))
+    added = worlds.secretly(owner: admin(), outsiders: [school.reviewer, anonymous()], () => {
+      expect home.submit(flat(), 0).status() == 201
+      expect home.approve("room:study", 1).status() == 201
+      expect home.reject("room:bedroom", 1).status() == 201
+      expect admin().put("{home.path}/tolerance", `{"tolerance":1}`).status() == 201
+      admin().post("/projects", `{"name":"Vault","tolerance":1}`)
+    })
+
+    try_every_write(home, school.reviewer)
+    try_every_write(Team { ..home, path: "/projects/{added.text_at("id")}" }, school.reviewer)
+    worlds.also_get(["/projects?limit=1"])
   })
 }
 

@@ -3,11 +3,11 @@ import error
 import json { Json }
 import server/http { Created, Reply, Request, Response, SignedIn, Staff }
 import server/verbs { Verbs }
-import ./access
+import ./access { Person }
 import ./design { Design, Flow }
 import ./paging { Page, PageQuery }
 import ./review { Review }
-import ./state { database, Project, ProjectName, Revision, Role, UserName }
+import ./state { database, Project, ProjectName, Revision, Role, State, UserName }
 
 pub fn add_routes(edit router: http.Router<Text>) {
   router.write("POST /projects", add)
@@ -18,56 +18,55 @@ pub fn add_routes(edit router: http.Router<Text>) {
 }
 
 data NewProject is Json { name: ProjectName, tolerance: Flow }
-data Summary is Json { id: Text, name: Text, revision: Int }
+data Summary is Json { id: Text, name: Text, revision: Int? }
 
-fn summary(id: Str, project: Project) -> Summary {
-  Summary { id, name: project.name, revision: project.review.revision }
+fn summary(state: State, person: Person, id: Str) -> Summary {
+  project = access.project(state, person, id, :read_approved)
+  Summary { id, name: project.name, revision: access.visible_revision(state, person, id, project) }
 }
 
 // A project begins at revision 0, which has its tolerance and an empty design.
 fn add(caller: Staff<Text>, request: Request, new: NewProject) -> Response {
   database.write(request, caller, (state, tx) => {
     id = tx.new_id()
-    project = Project { name: new.name, review: Review() }
-    state.projects.insert(id, project)
+    state.projects.insert(id, Project { name: new.name, review: Review() })
     state.revisions.insert((id, 0), Revision { by: tx.user_id, at: tx.now })
     state.designs.insert((id, 0), Design { tolerance: new.tolerance })
-    Created(summary(id, project)).respond()
+    Created(summary(state, access.writer(tx), id)).respond()
   })
 }
 
 fn list(caller: SignedIn<Text>, request: Request, query: PageQuery) -> Page<Summary> {
   database.read(request, state => {
-    page = if access.reader(caller).is_administrator {
-      state.projects.all()
-        .page(query.from, query.limit, (id, project) => some(summary(id, project)))
+    person = access.reader(caller)
+    page = if person.is_administrator {
+      state.projects.all().page(query.from, query.limit, (id, _) => some(id))
     } else {
       state.roles
-        .all_with_key(it => it.user, caller.id)
-        .page(query.from, query.limit, ((id, _), _) => {
-          some(summary(id, access.project(state, access.reader(caller), id, :read_approved)))
-        })
+        .all_with_key(it => it.user, person.name)
+        .page(query.from, query.limit, ((id, _), _) => some(id))
     }
 
-    Page { items: page.items, next: page.next }
+    Page { items: page.items.map(id => summary(state, person, id)), next: page.next }
   })
 }
 
 data Details is Json {
   id: Text,
   name: Text,
-  revision: Int,
+  revision: Int?,
   tolerance: Flow,
   members: Map<Text, Role>,
 }
 
 fn show(caller: SignedIn<Text>, request: Request, id: Str) -> Details {
   database.read(request, state => {
-    project = access.project(state, access.reader(caller), id, :read_approved)
+    person = access.reader(caller)
+    project = access.project(state, person, id, :read_approved)
     Details {
       id,
       name: project.name,
-      revision: project.review.revision,
+      revision: access.visible_revision(state, person, id, project),
       tolerance: state.latest_design(id, project).tolerance,
       members: Map.of(state.roles.all().under(id).to_list(), (((_, name), role)) => (name, role)),
     }

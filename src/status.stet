@@ -77,5 +77,16 @@ fn approved_part(design: Design, review: Review) -> Approved {
   )
   airflows =
     design.airflows.filter((_, airflow) => nodes.has(airflow.from) or nodes.has(airflow.to))
-  Approved { approvals: review.approvals, nodes, airflows }
+  Approved {
+    approvals: review.approvals,
+    nodes: in_name_order(nodes),
+    airflows: in_name_order(airflows),
+  }
+}
+
+// The design's own order comes from its latest revision, so it would give unapproved work away.
+fn in_name_order<V: Copy>(entries: Map<Name, V>) -> Map<Name, V> {
+  claim every name: Name { identical(result.get(name), entries.get(name)) }
+
+  Map.of(entries.keys().sorted(), name => (name, entries[name]))
 }

@@ -112,7 +112,8 @@ def main(count):
         assert len(call(installer, "GET", f"{project}/approved", 200)["nodes"]) == count - 1
         assert call(reviewer, "GET", f"{project}/revisions/2", 200)["airflows"] == design["airflows"]
         assert len(call(reviewer, "GET", f"{project}/pieces", 200)["pieces"]) == 2 * ROOMS + 1
-        assert call(installer, "GET", project, 200)["revision"] == 2
+        assert call(reviewer, "GET", project, 200)["revision"] == 2
+        assert "revision" not in call(installer, "GET", project, 200)
         rejection = {"piece": "room:" + name("room", ROOMS - 1), "revision": 2, "comment": "c" * 2000}
         call(reviewer, "POST", f"{project}/rejections", 201, rejection)
         widened = call(ADMIN, "PUT", f"{project}/tolerance", 201, {"tolerance": 1})
