@@ -3,14 +3,14 @@ import error
 import json { Json }
 import server/http { Created, Reply, Request, Response, SignedIn }
 import server/verbs { Verbs }
-import ./access
+import ./access { Person }
 import ./balance { Imbalance }
 import ./design { Flow }
 import ./paging { Page, PageQuery }
 import ./pieces { Piece }
 import ./review { Approval, Refusal }
 import ./revisions
-import ./state { Comment, database, Decision, Verdict }
+import ./state { Comment, database, Decision, State, Verdict }
 
 pub fn add_routes(edit router: http.Router<Text>) {
   router.write("POST /projects/:id/approvals", approve)
@@ -18,7 +18,7 @@ pub fn add_routes(edit router: http.Router<Text>) {
   router.read("GET /projects/:id/decisions", list)
 }
 
-data Entry is Json {
+pub data Entry is Json {
   number: Int,
   piece: Piece,
   verdict: Verdict,
@@ -111,12 +111,14 @@ fn no_such_piece() -> error.Error {
 }
 
 fn list(caller: SignedIn<Text>, request: Request, id: Str, query: PageQuery) -> Page<Entry> {
-  database.read(request, state => {
-    _ = access.project(state, access.reader(caller), id, :read_work)
-    page = state.decisions.all()
-      .under(id)
-      .page(query.from, query.limit, ((_, number), decision) => { some(entry(number, decision)) })
+  database.read(request, state => entries(state, access.reader(caller), id, query))
+}
 
-    Page { items: page.items, next: page.next }
-  })
+pub fn entries(state: State, person: Person, id: Str, query: PageQuery) -> Page<Entry> {
+  _ = access.project(state, person, id, :read_work)
+  page = state.decisions.all()
+    .under(id)
+    .page(query.from, query.limit, ((_, number), decision) => { some(entry(number, decision)) })
+
+  Page { items: page.items, next: page.next }
 }

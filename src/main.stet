@@ -5,6 +5,7 @@
 // - state has the stored data, and what every change to it has to keep true.
 // - access says who may do what, and users, projects, revisions, decisions and status are the
 //   routes.
+// - privacy proves that no GET gives a project away to an outsider, or its drafts to an installer.
 
 import cores
 import settings
@@ -14,6 +15,7 @@ import server/http
 import server/saved_state
 import server/saved_state_disk
 import ./decisions
+import ./privacy
 import ./projects
 import ./revisions
 import ./state { administrator_role, database }

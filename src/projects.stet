@@ -18,7 +18,7 @@ pub fn add_routes(edit router: http.Router<Text>) {
 }
 
 data NewProject is Json { name: ProjectName, tolerance: Flow }
-data Summary is Json { id: Text, name: Text, revision: Int? }
+pub data Summary is Json { id: Text, name: Text, revision: Int? }
 
 fn summary(state: State, person: Person, id: Str) -> Summary {
   project = access.project(state, person, id, :read_approved)
@@ -37,21 +37,22 @@ fn add(caller: Staff<Text>, request: Request, new: NewProject) -> Response {
 }
 
 fn list(caller: SignedIn<Text>, request: Request, query: PageQuery) -> Page<Summary> {
-  database.read(request, state => {
-    person = access.reader(caller)
-    page = if person.is_administrator {
-      state.projects.all().page(query.from, query.limit, (id, _) => some(id))
-    } else {
-      state.roles
-        .all_with_key(it => it.user, person.name)
-        .page(query.from, query.limit, ((id, _), _) => some(id))
-    }
-
-    Page { items: page.items.map(id => summary(state, person, id)), next: page.next }
-  })
+  database.read(request, state => summaries(state, access.reader(caller), query))
 }
 
-data Details is Json {
+pub fn summaries(state: State, person: Person, query: PageQuery) -> Page<Summary> {
+  page = if person.is_administrator {
+    state.projects.all().page(query.from, query.limit, (id, _) => some(id))
+  } else {
+    state.roles
+      .all_with_key(it => it.user, person.name)
+      .page(query.from, query.limit, ((id, _), _) => some(id))
+  }
+
+  Page { items: page.items.map(id => summary(state, person, id)), next: page.next }
+}
+
+pub data Details is Json {
   id: Text,
   name: Text,
   revision: Int?,
@@ -60,17 +61,18 @@ data Details is Json {
 }
 
 fn show(caller: SignedIn<Text>, request: Request, id: Str) -> Details {
-  database.read(request, state => {
-    person = access.reader(caller)
-    project = access.project(state, person, id, :read_approved)
-    Details {
-      id,
-      name: project.name,
-      revision: access.visible_revision(state, person, id, project),
-      tolerance: state.latest_design(id, project).tolerance,
-      members: Map.of(state.roles.all().under(id).to_list(), (((_, name), role)) => (name, role)),
-    }
-  })
+  database.read(request, state => details(state, access.reader(caller), id))
+}
+
+pub fn details(state: State, person: Person, id: Str) -> Details {
+  project = access.project(state, person, id, :read_approved)
+  Details {
+    id,
+    name: project.name,
+    revision: access.visible_revision(state, person, id, project),
+    tolerance: state.latest_design(id, project).tolerance,
+    members: Map.of(state.roles.all().under(id).to_list(), (((_, name), role)) => (name, role)),
+  }
 }
 
 data Membership is Json { role: Role }

@@ -4,7 +4,7 @@ import json { Json }
 import server/http { Created, Reply, Request, Response, SignedIn, Staff }
 import server/saved_state { Tx }
 import server/verbs { Verbs }
-import ./access
+import ./access { Person }
 import ./balance { Imbalance }
 import ./design { Airflows, Design, Fault, Flow, Nodes }
 import ./paging { Page, PageQuery }
@@ -83,20 +83,22 @@ fn save(
   Created(Saved { revision, withdrawn: withdrawals.map(each => each.piece), imbalances }).respond()
 }
 
-data Listed is Json { revision: Int, by: Text, at: Moment }
+pub data Listed is Json { revision: Int, by: Text, at: Moment }
 
 fn list(caller: SignedIn<Text>, request: Request, id: Str, query: PageQuery) -> Page<Listed> {
-  database.read(request, state => {
-    _ = access.project(state, access.reader(caller), id, :read_work)
-    page = state.revisions.all().under(id).page(query.from, query.limit, ((_, revision), saved) => {
-      some(Listed { revision, by: saved.by, at: saved.at })
-    })
-
-    Page { items: page.items, next: page.next }
-  })
+  database.read(request, state => listed(state, access.reader(caller), id, query))
 }
 
-data Whole is Json {
+pub fn listed(state: State, person: Person, id: Str, query: PageQuery) -> Page<Listed> {
+  _ = access.project(state, person, id, :read_work)
+  page = state.revisions.all().under(id).page(query.from, query.limit, ((_, revision), saved) => {
+    some(Listed { revision, by: saved.by, at: saved.at })
+  })
+
+  Page { items: page.items, next: page.next }
+}
+
+pub data Whole is Json {
   revision: Int,
   by: Text,
   at: Moment,
@@ -106,11 +108,13 @@ data Whole is Json {
 }
 
 fn show(caller: SignedIn<Text>, request: Request, id: Str, number: Int) -> Whole {
-  database.read(request, state => {
-    _ = access.project(state, access.reader(caller), id, :read_work)
-    Revision { by, at } = error.found(state.revisions.get((id, number)))
-    Design { tolerance, nodes, airflows } =
-      state.designs.get((id, number)) else panic("every revision has a design")
-    Whole { revision: number, by, at, tolerance, nodes, airflows }
-  })
+  database.read(request, state => whole(state, access.reader(caller), id, number))
+}
+
+pub fn whole(state: State, person: Person, id: Str, number: Int) -> Whole {
+  _ = access.project(state, person, id, :read_work)
+  Revision { by, at } = error.found(state.revisions.get((id, number)))
+  Design { tolerance, nodes, airflows } =
+    state.designs.get((id, number)) else panic("every revision has a design")
+  Whole { revision: number, by, at, tolerance, nodes, airflows }
 }

@@ -3,52 +3,56 @@
 import json { Json }
 import server/http { Request, SignedIn }
 import server/verbs { Verbs }
-import ./access
+import ./access { Person }
 import ./balance { Imbalance }
 import ./design { Airflows, Design, Name, Nodes }
 import ./pieces { Piece, piece_at }
 import ./review { Approval, Review }
-import ./state { database }
+import ./state { database, State }
 
 pub fn add_routes(edit router: http.Router<Text>) {
   router.read("GET /projects/:id/pieces", show_pieces)
   router.read("GET /projects/:id/approved", show_approved)
 }
 
-data PieceStatus { approval: Approval?, builds_on: List<Piece> = [] }
+pub data PieceStatus { approval: Approval?, builds_on: List<Piece> = [] }
 PieceStatus is Json { writes_null = true }
 
-data Overview is Json {
+pub data Overview is Json {
   revision: Int,
   pieces: Map<Piece, PieceStatus>,
   imbalances: List<Imbalance>,
 }
 
 fn show_pieces(caller: SignedIn<Text>, request: Request, id: Str) -> Overview {
-  database.read(request, state => {
-    project = access.project(state, access.reader(caller), id, :read_work)
-    design = state.latest_design(id, project)
-    var statuses = Map.of(pieces.pieces_of(design).keys(), piece => {
-      (piece, PieceStatus { approval: project.review.approvals.get(piece) })
-    })
-
-    for (upper, lower) in pieces.dependencies(design) { statuses[upper].builds_on.push(lower) }
-
-    Overview {
-      revision: project.review.revision,
-      pieces: statuses,
-      imbalances: balance.imbalances(design, design.nodes.keys()),
-    }
-  })
+  database.read(request, state => overview(state, access.reader(caller), id))
 }
 
-data Approved is Json { approvals: Map<Piece, Approval>, nodes: Nodes, airflows: Airflows }
+pub fn overview(state: State, person: Person, id: Str) -> Overview {
+  project = access.project(state, person, id, :read_work)
+  design = state.latest_design(id, project)
+  var statuses = Map.of(pieces.pieces_of(design).keys(), piece => {
+    (piece, PieceStatus { approval: project.review.approvals.get(piece) })
+  })
+
+  for (upper, lower) in pieces.dependencies(design) { statuses[upper].builds_on.push(lower) }
+
+  Overview {
+    revision: project.review.revision,
+    pieces: statuses,
+    imbalances: balance.imbalances(design, design.nodes.keys()),
+  }
+}
+
+pub data Approved is Json { approvals: Map<Piece, Approval>, nodes: Nodes, airflows: Airflows }
 
 fn show_approved(caller: SignedIn<Text>, request: Request, id: Str) -> Approved {
-  database.read(request, state => {
-    project = access.project(state, access.reader(caller), id, :read_approved)
-    approved_part(state.latest_design(id, project), project.review)
-  })
+  database.read(request, state => approved(state, access.reader(caller), id))
+}
+
+pub fn approved(state: State, person: Person, id: Str) -> Approved {
+  project = access.project(state, person, id, :read_approved)
+  approved_part(state.latest_design(id, project), project.review)
 }
 
 // Returns the nodes of the approved rooms and branches, and the airflows into and out of them.

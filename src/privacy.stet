@@ -1,0 +1,85 @@
+// Proves that what someone reads doesn't depend on what they may not see. Each function asks the
+// same question of two states, and compares the replies or refusals. Nothing calls this code.
+import error
+import json
+import ./access { Person }
+import ./decisions
+import ./paging { PageQuery }
+import ./projects
+import ./revisions
+import ./state { Project, State }
+import ./status
+
+// Every GET under /projects/:id. Add a case for each new one, and keep its handler to one call.
+pub type Get =
+  | details
+  | approved
+  | pieces
+  | revisions(PageQuery)
+  | revision(Int)
+  | decisions(PageQuery)
+
+type Outcome = replied(Text) | refused(error.Error)
+
+fn reply_to(state: State, person: Person, id: Str, get: Get) -> Text {
+  match get {
+    :details => json.encode(projects.details(state, person, id))
+    :approved => json.encode(status.approved(state, person, id))
+    :pieces => json.encode(status.overview(state, person, id))
+    :revisions(query) => json.encode(revisions.listed(state, person, id, query))
+    :revision(number) => json.encode(revisions.whole(state, person, id, number))
+    :decisions(query) => json.encode(decisions.entries(state, person, id, query))
+  }
+}
+
+fn outcome_of(state: State, name: Str, id: Str, get: Get) -> Outcome {
+  person = Person { name, is_administrator: false }
+  :replied(reply_to(state, person, id, get) catch refusal { return :refused(refusal) })
+}
+
+// Someone with no role in a project gets the same refusal whatever is stored, and so whether or not
+// the project exists.
+pub fn outsider_learns_nothing(
+  one: State,
+  other: State,
+  name: Str,
+  id: Str,
+  get: Get,
+) -> ProofOnly<Bool> fails nothing {
+  claim result
+
+  if one.roles.has((id, name)) or other.roles.has((id, name)) { return proof_only(true) }
+  first = outcome_of(one, name, id, get)
+  second = outcome_of(other, name, id, get)
+  proof_only(first is :refused(_) and identical(first, second))
+}
+
+fn list_of(state: State, name: Str, query: PageQuery) -> Outcome {
+  person = Person { name, is_administrator: false }
+  page = projects.summaries(state, person, query) catch refusal { return :refused(refusal) }
+  :replied(json.encode(page))
+}
+
+// Someone's list of projects doesn't change with anything in a project that they aren't a member
+// of, or with anything but the name of one in which they're an installer.
+pub fn list_hides_work(
+  edit state: State,
+  name: Str,
+  query: PageQuery,
+  id: Str,
+  other: Project,
+) -> ProofOnly<Bool> fails nothing {
+  claim result
+
+  is_hidden = match state.roles.get((id, name)) {
+    none => true
+    some(:installer) => state.projects.get(id)?.name == other.name
+    some(:engineer | :reviewer) => false
+  }
+
+  if not is_hidden { return proof_only(true) }
+  first = list_of(state, name, query)
+  state.projects.put(id, other)
+  second = list_of(state, name, query)
+  proof_only(identical(first, second))
+}
