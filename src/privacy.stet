@@ -3,6 +3,7 @@
 import error
 import json
 import ./access { Person }
+import ./changes { has_same_inputs }
 import ./decisions
 import ./paging { PageQuery }
 import ./projects
@@ -52,6 +53,38 @@ pub fn outsider_learns_nothing(
   first = outcome_of(one, name, id, get)
   second = outcome_of(other, name, id, get)
   proof_only(first is :refused(_) and identical(first, second))
+}
+
+// Whether two states agree on all that an installer is meant to see of a project: its members, name
+// and tolerance, its standing approvals, and the inputs of the approved pieces. The rest of the
+// design, its revision, its authors and its history may all differ.
+spec fn agree_on_approved(one: State, other: State, id: Str) -> Bool {
+  identical(one.roles, other.roles)
+    and one.projects.row(id) is some(a)
+    and other.projects.row(id) is some(b)
+    and one.designs.row((id, a.review.revision)) is some(a_design)
+    and other.designs.row((id, b.review.revision)) is some(b_design)
+    and a.name == b.name
+    and a_design.tolerance == b_design.tolerance
+    and identical(a.review.approvals, b.review.approvals)
+    and every piece, _ in a.review.approvals { has_same_inputs(a_design, b_design, piece) }
+}
+
+// An installer is sent the same bytes, or the same refusal, whatever the unapproved work is.
+pub fn installer_learns_only_approved(
+  one: State,
+  other: State,
+  name: Str,
+  id: Str,
+  get: Get,
+) -> ProofOnly<Bool> fails nothing {
+  claim result
+
+  proof maps_go_by_entries()
+  if one.roles.get((id, name)) != :installer { return proof_only(true) }
+  first = outcome_of(one, name, id, get)
+  second = outcome_of(other, name, id, get)
+  proof_only(not agree_on_approved(one, other, id) or identical(first, second))
 }
 
 fn list_of(state: State, name: Str, query: PageQuery) -> Outcome {

@@ -65,13 +65,20 @@ fn show(caller: SignedIn<Text>, request: Request, id: Str) -> Details {
 }
 
 pub fn details(state: State, person: Person, id: Str) -> Details {
+  claim if succeeds {
+    state.projects.row(id) is some(project)
+      and state.designs.row((id, project.review.revision)) is some(design)
+      and (result.id, result.name, result.tolerance) == (id, project.name, design.tolerance)
+      and identical(result.members, state.members(id))
+  }
+
   project = access.project(state, person, id, :read_approved)
   Details {
     id,
     name: project.name,
     revision: access.visible_revision(state, person, id, project),
     tolerance: state.latest_design(id, project).tolerance,
-    members: Map.of(state.roles.all().under(id).to_list(), (((_, name), role)) => (name, role)),
+    members: state.members(id),
   }
 }
 

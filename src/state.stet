@@ -79,6 +79,18 @@ pub State is store.Tables
 
 pub const database = saved_state.Database<State>.new()
 
+pub fn State.members(self, id: Str) -> Map<Text, Role> { members_in(@roles, id) }
+
+// This is given just the roles, so that a proof knows that its result depends on nothing else.
+fn members_in(
+  roles: store.Table<(Text, Text), Role, store.InMemory, RoleIndexes>,
+  id: Str,
+) -> Map<Text, Role> {
+  var members = Map<Text, Role>()
+  for row in roles.all().under(id) { members[row.key().1] = row.value() }
+  members
+}
+
 pub fn State.latest_design(self, id: Str, project: Project) -> Design {
   @designs.get((id, project.review.revision)) else panic("every revision has a design")
 }

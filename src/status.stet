@@ -5,6 +5,7 @@ import server/http { Request, SignedIn }
 import server/verbs { Verbs }
 import ./access { Person }
 import ./balance { Imbalance }
+import ./changes { has_same_inputs }
 import ./design { Airflows, Design, Name, Nodes }
 import ./pieces { Piece, piece_at }
 import ./review { Approval, Review }
@@ -51,30 +52,47 @@ fn show_approved(caller: SignedIn<Text>, request: Request, id: Str) -> Approved 
 }
 
 pub fn approved(state: State, person: Person, id: Str) -> Approved {
+  claim if succeeds {
+    state.projects.row(id) is some(project)
+      and state.designs.row((id, project.review.revision)) is some(design)
+      and result.is_view_of(design, project.review)
+  }
+
   project = access.project(state, person, id, :read_approved)
   approved_part(state.latest_design(id, project), project.review)
 }
 
-// Returns the nodes of the approved rooms and branches, and the airflows into and out of them.
-fn approved_part(design: Design, review: Review) -> Approved {
-  claim every name: Name {
-    result.nodes.get(name)
-      == if piece_at(design, name) is some(piece) and review.approvals.has(piece) {
-        design.nodes.get(name)
-      } else {
-        none
-      }
-  }
+// The view has the approvals, the nodes of the approved rooms and branches, and the airflows into
+// and out of them. It has nothing else, and its order is that of the names.
+pub spec fn Approved.is_view_of(self, design: Design, review: Review) -> Bool {
+  identical(@approvals, review.approvals)
+    and (every name: Name {
+      @nodes.get(name)
+        == if piece_at(design, name) is some(piece) and review.approvals.has(piece) {
+          design.nodes.get(name)
+        } else {
+          none
+        }
+    })
+    and (every name: Name {
+      @airflows.get(name)
+        == if design.airflows.get(name) is some(airflow)
+            and (@nodes.has(airflow.from) or @nodes.has(airflow.to)) {
+              some(airflow)
+            } else {
+              none
+            }
+    })
+    and is_in_name_order(@nodes)
+    and is_in_name_order(@airflows)
+}
 
-  claim every name: Name {
-    result.airflows.get(name)
-      == if design.airflows.get(name) is some(airflow)
-          and (result.nodes.has(airflow.from) or result.nodes.has(airflow.to)) {
-            some(airflow)
-          } else {
-            none
-          }
-  }
+spec fn is_in_name_order<V: Copy>(entries: Map<Name, V>) -> Bool {
+  entries.entry_list().strictly_sorted((a, b) => a.key < b.key)
+}
+
+fn approved_part(design: Design, review: Review) -> Approved {
+  claim result.is_view_of(design, review)
 
   nodes = design.nodes.filter(
     (name, _) => piece_at(design, name) is some(piece) and review.approvals.has(piece)
@@ -91,6 +109,42 @@ fn approved_part(design: Design, review: Review) -> Approved {
 // The design's own order comes from its latest revision, so it would give unapproved work away.
 fn in_name_order<V: Copy>(entries: Map<Name, V>) -> Map<Name, V> {
   claim every name: Name { identical(result.get(name), entries.get(name)) }
+  claim is_in_name_order(result)
 
   Map.of(entries.keys().sorted(), name => (name, entries[name]))
+}
+
+// Two designs look the same to an installer if the approved pieces have the same inputs in both.
+pub proof fn views_agree(
+  one: Approved,
+  one_design: Design,
+  one_review: Review,
+  other: Approved,
+  other_design: Design,
+  other_review: Review,
+) {
+  about one.is_view_of(one_design, one_review), other.is_view_of(other_design, other_review)
+
+  require one.is_view_of(one_design, one_review), other.is_view_of(other_design, other_review)
+  require identical(one_review.approvals, other_review.approvals)
+  require every piece, _ in one_review.approvals {
+    has_same_inputs(one_design, other_design, piece)
+  }
+
+  claim identical(one, other)
+
+  prove every name: Name { identical(one.nodes.get(name), other.nodes.get(name)) }
+  prove every name: Name { identical(one.airflows.get(name), other.airflows.get(name)) }
+
+  has_one_order(one.nodes, other.nodes)
+  has_one_order(one.airflows, other.airflows)
+}
+
+proof fn has_one_order<V: Copy>(one: Map<Name, V>, other: Map<Name, V>) {
+  require is_in_name_order(one), is_in_name_order(other)
+  require every name: Name { identical(one.get(name), other.get(name)) }
+  claim identical(one, other)
+
+  maps_go_by_entries()
+  same_members_sorted(one.entry_list(), other.entry_list(), (a, b) => a.key < b.key)
 }
