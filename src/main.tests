@@ -5,9 +5,11 @@ import server/access_test { Customer }
 import server/request_search
 import server/scenarios { Reply, TestClient, anonymous, as_user, kill, start, wait }
 import server/two_worlds
-import ./design { Design, Room }
-import ./edits { edited }
+import ./design { Airflows, Design, Nodes, Room }
+import ./edits { Building, Edit, Pick, edited, picked }
+import ./model { Model }
 import ./samples { airflow, bottom_up, flat, flat_with_flow, room }
+import ./balance
 
 with scenarios
 
@@ -434,6 +436,133 @@ test "an outsider can't tell that a project exists, or what's done in it" {
     try_every_write(home, school.reviewer)
     try_every_write(Team { ..home, path: "/projects/{added.text_at("id")}" }, school.reviewer)
     worlds.also_get(["/projects?limit=1"])
+  })
+}
+
+// `State.rules` can't see a request or a reply, so this test is what shows that a valid request is
+// accepted, that what's saved is what was sent, and that each reply is true.
+type Action = revise(Edit) | approve(Pick) | approve_each | reject(Pick) | crash
+type Actions = List<Action> where it.size <= 12
+
+// `designs` has each revision that the server should have kept.
+data Expected { model: Model, designs: List<Design> }
+
+fn Expected.revision(self) -> Int { @designs.size - 1 }
+
+fn decoded<T: json.Json + Owned>(reply: Reply, path: Str) -> T {
+  json.try_decode<T>(reply.json_at(path)) else panic("the reply has the wrong shape")
+}
+
+fn Team.expect_revision(self, edit expected: Expected, next: Design) {
+  was = copy expected.model
+  reply = if next.tolerance == was.design.tolerance {
+    @submit(next, expected.revision())
+  } else {
+    admin().put("{@path}/tolerance", json.object().put("tolerance", next.tolerance).finish())
+  }
+
+  if not Model { design: next }.is_valid() {
+    expect reply.status() == 422
+    return
+  }
+
+  expect reply.status() == if next == was.design { 200 } else { 201 }
+  if next != was.design {
+    expected.model.revise(next)
+    expected.designs.push(next)
+  }
+
+  expect reply.int_at("revision") == expected.revision()
+  expect decoded<List<Text>>(reply, "withdrawn").sorted()
+    == was.standing().filter(piece => not expected.model.approved.has(piece))
+  expect decoded<List<balance.Imbalance>>(reply, "imbalances").sorted_by(each => each.node[..])
+    == expected.model.imbalances("system").sorted_by(each => each.node[..])
+}
+
+fn Team.expect_answer(self, edit expected: Expected, piece: Str) {
+  reply = @approve(piece, expected.revision())
+  match expected.model.approve(piece) {
+    :approved => {
+      expect reply.status() == 201 and reply.text_at("piece") == piece
+    }
+    :no_such_piece => {
+      expect reply.status() == 404 and reply.text_at("error") == "no_such_piece"
+    }
+    :already_approved => {
+      expect reply.status() == 409 and reply.text_at("error") == "already_approved"
+    }
+    :unbalanced(found) => {
+      expect reply.status() == 409 and reply.json_at("imbalances") == json.encode(found)
+    }
+    :waiting_for(missing) => {
+      expect reply.status() == 409 and decoded<List<Text>>(reply, "waiting_for").sorted() == missing
+    }
+  }
+}
+
+fn Team.expect_installers_view(self, model: Model) {
+  view = @installer.get("{@path}/approved")
+  nodes = model.design.nodes.filter((name, _) => model.approved.has(model.owner(name)))
+  expect decoded<Map<Text, json.RawJson>>(view, "approvals").keys().sorted() == model.standing()
+  expect decoded<Nodes>(view, "nodes") == nodes
+  expect decoded<Airflows>(view, "airflows")
+    == model.design.airflows.filter((_, each) => nodes.has(each.from) or nodes.has(each.to))
+}
+
+// Reading the decisions in order has to lead to the approvals that stand now.
+fn Team.expect_history(self, expected: Expected) {
+  for number, design in expected.designs {
+    kept = @reviewer.get("{@path}/revisions/{number}")
+    expect decoded<Nodes>(kept, "nodes") == design.nodes
+    expect decoded<Airflows>(kept, "airflows") == design.airflows
+    expect kept.json_at("tolerance") == json.encode(design.tolerance)
+  }
+
+  history = @reviewer.get("{@path}/decisions?limit=200")
+  expect history.json_at("next") == "null"
+  var standing = Set<Text>()
+  for at in 0..history.int_at("items.size") {
+    piece = history.text_at("items.{at}.piece")
+    verdict = history.text_at("items.{at}.verdict")
+    if verdict != "rejected" { expect standing.has(piece) == (verdict == "withdrawn") }
+    if verdict == "approved" { standing.add(piece) }
+    if verdict == "withdrawn" { standing.swap_remove(piece) }
+  }
+
+  expect standing.keys().sorted() == expected.model.standing()
+}
+
+test "the whole server agrees with the slow model" (building: Building, actions: Actions) {
+  set_time_limit(5m)
+  with_server(() => {
+    team = new_team()
+    empty = Design { tolerance: 0.5 }
+    var expected = Expected { model: Model { design: empty }, designs: [empty] }
+    team.expect_revision(edit expected, Design { ..building.design(), tolerance: 0.5 })
+
+    for action in [Action.approve_each, :approve_each] + actions {
+      pieces = expected.model.pieces()
+      match action {
+        :revise(change) =>
+          team.expect_revision(edit expected, edited(expected.model.design, [change]))
+        :approve(at) => team.expect_answer(edit expected, picked(pieces + ["room:attic"], at))
+        :approve_each => for piece in pieces { team.expect_answer(edit expected, piece) }
+        :reject(at) => {
+          piece = picked(pieces + ["room:attic"], at)
+          expect team.reject(piece, expected.revision()).status()
+            == if pieces.has(piece) { 201 } else { 404 }
+          expected.model.reject(piece)
+        }
+        :crash => {
+          kill()
+          start([])
+        }
+      }
+
+      team.expect_installers_view(expected.model)
+    }
+
+    team.expect_history(expected)
   })
 }
 
