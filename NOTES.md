@@ -24,9 +24,12 @@
    room and branch is.
 3. Changing an input withdraws every approval that depended on it, however indirectly, and no other.
 4. Nobody approves their own work, or an outdated revision.
-5. No revision or decision is ever lost or rewritten.
-6. Only a project's engineers change its design, and only its reviewers decide on it. Installers
-   see only what's approved now, and outsiders see nothing.
+5. No revision or decision is ever lost or rewritten. The history has every approval and withdrawal,
+   with its true cause, and none that didn't happen.
+6. Only a project's engineers change its nodes and airflows, only the administrator sets its
+   tolerance, and only its reviewers decide on it.
+7. Installers see only what's approved now, and outsiders see nothing. No count, order or refusal
+   gives the rest away, apart from what the last open question allows.
 
 ## Other rules
 - A project starts at revision 0, which is empty and has nothing to approve.
@@ -41,8 +44,8 @@
 - A withdrawn approval never comes back by itself, even if the change is undone.
 - A rejection withdraws the piece's approval and those built on it. It doesn't stop a later approval.
 - An approval stands after its reviewer leaves the project or takes another role.
-- An installer isn't told the latest revision's number, and `…/approved` lists nodes and airflows by
-  name, since the number and the design's own order would both give unapproved work away.
+- `…/approved` lists nodes and airflows by name, since the design's own order would give unapproved
+  work away.
 - A user has one role in each project, and is never deleted. To an outsider, a project gives 404.
 - The administrator can't submit or approve, but issues every token, and so has to be trusted not to
   give one person two names.

@@ -82,7 +82,7 @@ Each needs `Authorization: Bearer TOKEN`, apart from `GET /healthz`. Here `…` 
 | `GET …/pieces` | engineer, reviewer | Each piece's approval and what it builds on, and all imbalances |
 | `GET …/revisions`, `…/revisions/:number` | engineer, reviewer | Who saved each and when, or one whole design |
 | `GET …/decisions` | engineer, reviewer | Every approval, rejection and withdrawal, oldest first |
-| `GET /projects`, `GET …` | any member | Their projects, or one with its tolerance and members |
+| `GET /projects`, `GET …` | any member | Their projects, or one with its tolerance and members. All but installers get its latest `revision` |
 | `GET …/approved` | any member | The standing approvals, with their nodes and airflows |
 
 The administrator may read everything. A list has `items` and `next`, and takes `?from=NEXT&limit=N`.
@@ -97,21 +97,43 @@ An approval is refused with the first of these that applies: 403 `wrong_role`, 4
 **Proved of every route,** trusting the store to keep what it's given:
 - Air balances, within the tolerance, at every node that a standing approval covers, and all that
   the piece builds on is approved too.
-- A new revision withdraws exactly the approvals that cover a piece whose inputs it changed.
+- A new revision withdraws exactly the approvals that cover a piece whose inputs it changed. A
+  rejection withdraws exactly those that cover the rejected piece. Nothing else withdraws one.
 - Whoever saves a revision of a design counts as its author for good. No author approves any of it,
   and every approval is of the revision that's then the latest.
-- A stored revision or decision is never changed or removed.
+- Only a project's reviewers approve or reject, and only its engineers change its nodes and airflows.
+- Each approval that's given or withdrawn is stored as one decision, in the same write, and none is
+  stored that didn't happen. A withdrawal's `built_on` is a piece directly under it that was withdrawn
+  with it. With no `built_on`, the piece itself was changed or rejected.
+- Revisions and decisions are numbered without gaps, and say who really made them and when. Once
+  stored, they're never changed or removed.
+
+These are about what each write does to the stored data. They don't say that a request is accepted,
+that what's saved is what was sent, or that the reply is true. Those are tested, against a slow model.
 
 **Proved of the functions that the routes call.** That they're called, and the JSON, are tested:
-- A piece that meets the conditions is always approved. A refusal for imbalance lists every covered
-  node that's out, and no other, with its true figures.
-- A rejection withdraws exactly the approvals that cover the rejected piece.
+- A piece that meets the conditions is always approved. Otherwise the refusal is the first that
+  applies, from `own_work` on, in the order above. One for imbalance lists every covered node that's
+  out, and no other, with its true figures. `waiting_for` has just the unapproved pieces that it
+  builds on directly.
 - The installers' view has the nodes of the approved pieces, their airflows, and no others.
-- Only a role that's listed above passes the check for reading, revising or deciding.
+- The check for reading, revising or deciding passes the roles that are listed above, and no others.
 
-**Checked at run time, on every write:** only the administrator changes users and roles, only a
-project's reviewers decide, and only its engineers or the administrator make revisions.
+**Proved of what each GET of a project returns,** refusals included:
+- An outsider is refused in the same way whatever is stored, and whether or not the project exists.
+- An installer gets the same JSON whatever the unapproved work is. It depends only on the project's
+  name, tolerance and members, the standing approvals, and the approved pieces' inputs. An approval
+  has its revision's number, which does tell how many revisions came before it.
+- Someone's list of projects doesn't change with the work in one where they're an installer or an
+  outsider.
 
-**Only tested:** which piece a node belongs to (a small function that the claims share with the code,
-and that a slow model checks), finding a design's faults, that each revision and decision gets into
-the history and survives a crash, signing in, keeping projects apart, and the largest design.
+That covers the routes that src/privacy.stet lists, and trusts each handler to pass the real caller.
+It says nothing of writes, headers or timing. The first two are tested, by playing a scene with and
+without the hidden work, and comparing all that an installer or an outsider is sent. Timing isn't.
+
+**Checked at run time, on every write:** only the administrator changes users and roles, adds a
+project or sets a tolerance, and nobody else but a project's engineers makes a revision.
+
+**Only tested:** finding a design's faults, surviving a crash or a full disk, signing in, paging, and
+the largest design. The slow model starts from a flat, an office or nothing, and adds, removes,
+converts and annotates nodes and airflows.
