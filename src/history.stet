@@ -131,11 +131,6 @@ fn State.outcomes(self, id: Str, done: Int, last: Int) -> Set<Outcome>? {
 
   var found = Set<Outcome>(), at = done
   while at < last {
-    invariant done <= at <= max(done, last)
-    invariant every number: Int {
-      if done < number <= at { @is_fresh(id, done, number) }
-    }
-
     invariant every outcome: Outcome {
       found.has(outcome)
         == any number: Int { done < number <= at and @outcome(id, number) == outcome }

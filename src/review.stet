@@ -236,8 +236,6 @@ proof fn unaffected_piece_is_supported(
 
   prove every lower: Piece {
     if builds_on(before, piece, lower) { has_same_inputs(before, after, lower) }
-  } by {
-    coverage.covers_itself(before, lower)
   }
 
   prove every lower: Piece {
