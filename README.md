@@ -101,10 +101,10 @@ An approval is refused with the first of these that applies: 403 `wrong_role`, 4
   rejection withdraws exactly those that cover the rejected piece. Nothing else withdraws one.
 - Whoever saves a revision of a design counts as its author for good. No author approves any of it,
   and every approval is of the revision that's then the latest.
-- Only a project's reviewers approve or reject, and only its engineers change its nodes and airflows.
+- Only a project's reviewers approve or reject, and only its engineers change nodes and airflows.
 - Each approval that's given or withdrawn is stored as one decision, in the same write, and none is
-  stored that didn't happen. A withdrawal's `built_on` is a piece directly under it that was withdrawn
-  with it. With no `built_on`, the piece itself was changed or rejected.
+  stored that didn't happen. A withdrawal's `built_on` is a piece directly under it that was
+  withdrawn with it. With no `built_on`, the piece itself was changed or rejected.
 - Revisions and decisions are numbered without gaps, and say who really made them and when. Once
   stored, they're never changed or removed.
 
@@ -128,8 +128,9 @@ that what's saved is what was sent, or that the reply is true. Those are tested,
   outsider.
 
 That covers the routes that src/privacy.stet lists, and trusts each handler to pass the real caller.
-It says nothing of writes, headers or timing. The first two are tested, by playing a scene with and
-without the hidden work, and comparing all that an installer or an outsider is sent. Timing isn't.
+It says nothing of headers, or of the replies to writes. Those are tested, by playing a scene with
+and without the hidden work, and comparing all that an installer or an outsider is sent. Nothing
+checks how long a reply takes.
 
 **Checked at run time, on every write:** only the administrator changes users and roles, adds a
 project or sets a tolerance, and nobody else but a project's engineers makes a revision.

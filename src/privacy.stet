@@ -5,10 +5,11 @@ import json
 import ./access { Person }
 import ./changes { has_same_inputs }
 import ./decisions
+import ./design { Design }
 import ./paging { PageQuery }
 import ./projects
 import ./revisions
-import ./state { Project, State }
+import ./state { Decision, Project, Revision, State }
 import ./status
 
 // Every GET under /projects/:id. Add a case for each new one, and keep its handler to one call.
@@ -101,6 +102,8 @@ pub fn list_hides_work(
   query: PageQuery,
   id: Str,
   other: Project,
+  number: Int,
+  history: (Revision, Design, Decision),
 ) -> ProofOnly<Bool> fails nothing {
   claim result
 
@@ -113,6 +116,9 @@ pub fn list_hides_work(
   if not is_hidden { return proof_only(true) }
   first = list_of(state, name, query)
   state.projects.put(id, other)
+  state.revisions.put((id, number), history.0)
+  state.designs.put((id, number), history.1)
+  state.decisions.put((id, number), history.2)
   second = list_of(state, name, query)
   proof_only(identical(first, second))
 }
