@@ -137,7 +137,6 @@ fn State.outcomes(self, id: Str, done: Int, last: Int) -> Set<Outcome>? {
     }
 
     at += 1
-    spec is_fresh = @is_fresh(id, done, at)
     Decision { piece, verdict, .. } = try @decisions.get((id, at))
     if found.has((piece, verdict)) { return none }
     found.add((piece, verdict))
