@@ -205,6 +205,20 @@ test "a design with faults is refused, and isn't saved" {
   })
 }
 
+test "a supply duct that's entered as extract is refused, and so is the reverse" {
+  with_server(() => {
+    team = new_team()
+    var (supply_side, extract_side) = (flat(), samples.office())
+    supply_side.airflows["west-duct"].kind = :extract
+    extract_side.airflows["stack"].kind = :supply
+    for (design, duct) in [(supply_side, "west-duct"), (extract_side, "stack")] {
+      refusal = team.submit(design, 0)
+      expect refusal.status() == 422
+      expect refusal.json_at("faults") == `[{"at":"` + duct + `","problem":"wrong_kind"}]`
+    }
+  })
+}
+
 test "when two revisions start from the same one, only one is saved" {
   with_server(() => {
     team = new_team()
