@@ -1,6 +1,11 @@
 # Notes
 
 ## Open questions
+- **Which rooms does a branch serve where supply and extract meet?** At a junction or fan that both
+  supplies rooms and extracts from them, either kind of duct makes sense, so the engineer's is
+  trusted, and a mistake there can leave rooms out of what a branch covers. The system still covers
+  them. Making each junction and fan either supply or extract would close that, but would rule out
+  recirculation.
 - **How far does "their own work" reach?** Here it's the whole project: whoever has saved any
   revision of a design can never approve any piece of it. Tracking authors piece by piece would let
   two engineers review each other's floors, but a colleague could then make someone's work look new
@@ -41,6 +46,7 @@
 - A transfer is an input of both its rooms, but neither room builds on the other.
 - Ducts may form a loop within a branch. Branches that would build on each other in a circle are
   refused, since none could be approved first.
+- Faults are looked for when a design is submitted. One that's already saved isn't checked again.
 - A withdrawn approval never comes back by itself, even if the change is undone.
 - A rejection withdraws the piece's approval and those built on it. It doesn't stop a later approval.
 - An approval stands after its reviewer leaves the project or takes another role.

@@ -56,6 +56,10 @@ second, from 0 to 1,000,000, with up to two decimals.
 | `extract` | a room, a junction or a fan | outdoors, a junction or a fan |
 | `transfer` | a room | another room |
 
+Supply may turn into extract, as at a bypass, and extract into supply, where air is recirculated. But
+a duct can't be `extract` if it takes supply air on to a junction or fan that supplies rooms and
+extracts from none. Nor can it be `supply` in the same place in a run of extract.
+
 | Piece | Its own inputs, besides the tolerance | What it builds on |
 |-|-|-|
 | `room:NAME` | the room, and the airflows into and out of it | nothing |

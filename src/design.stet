@@ -1,5 +1,6 @@
 // A building's duct design: a network of nodes, joined by airflows.
 import json { Json }
+import ./search
 
 // Flows are exact, so whether a node balances never depends on rounding.
 pub type LitresPerSecond = Decimal(2)
@@ -57,7 +58,9 @@ pub fn Design.faults(self) -> List<Fault> {
     if @problem_with(airflow) is some(problem) { faults.push(Fault { at: name, problem }) }
   }
 
-  faults
+  // Air can only be followed through a design whose airflows each fit their ends.
+  if not faults.is_empty() { return faults }
+  @mislabeled_ducts().map(name => Fault { at: name, problem: :wrong_kind })
 }
 
 fn Design.problem_with(self, airflow: Airflow) -> Problem? {
@@ -83,4 +86,37 @@ table can_join(kind: AirflowKind, from: Place, to: Place) -> Bool {
   :extract  | :room or :ductwork    | :ductwork or :outside => true
   :transfer | :room                 | :room                 => true
   _         | _                     | _                     => false
+}
+
+// A duct between two junctions or fans may be of either kind, and its kind says which of their
+// branches builds on the other. With the wrong one, a branch wouldn't cover the rooms that it
+// serves. So a duct is refused if it's extract in the middle of a run of supply, or the reverse.
+fn Design.mislabeled_ducts(self) -> List<Name> {
+  supply = @ends_of(:supply)
+  extract = Set.of(@ends_of(:extract))
+  against_supply = Set.of(supply.map(((from, to)) => (to, from)))
+  rooms = Set.of(@nodes.keys().filter(name => @place(name) == :room))
+
+  supplies_a_room = search.reach(rooms, against_supply)
+  extracts_from_a_room = search.reach(rooms, extract)
+  follows_supply = search.reach(Set.of(supply.map(((_, to)) => to)), extract)
+  leads_to_extract = search.reach(Set.of(extract.map(((from, _)) => from)), against_supply)
+
+  @airflows.filter_map((name, airflow) => {
+    Airflow { kind, from, to, .. } = airflow
+    is_mislabeled = @place(from) == :ductwork and @place(to) == :ductwork and match kind {
+      :extract =>
+        follows_supply.has(from) and supplies_a_room.has(to) and not extracts_from_a_room.has(to)
+      :supply => leads_to_extract.has(to)
+        and extracts_from_a_room.has(from)
+        and not supplies_a_room.has(from)
+      :transfer => false
+    }
+
+    if is_mislabeled { name } else { none }
+  })
+}
+
+fn Design.ends_of(self, kind: AirflowKind) -> List<(Name, Name)> {
+  @airflows.filter_map((_, each) => if each.kind == kind { (each.from, each.to) } else { none })
 }

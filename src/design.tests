@@ -1,4 +1,4 @@
-import ./samples { airflow, flat, flat_with_flow, room }
+import ./samples { airflow, flat, flat_with_flow, office, room }
 
 fn problem_of(kind: AirflowKind, from: Name, to: Name) -> Problem? {
   var changed = flat()
@@ -26,6 +26,25 @@ test "supply never leaves a room, extract never enters one, and transfer joins t
   expect problem_of(:extract, "outdoors", "riser") == :wrong_kind
   expect problem_of(:transfer, "study", each("riser", "outdoors")) == :wrong_kind
   expect problem_of(:transfer, "riser", "study") == :wrong_kind
+}
+
+test "air may be recirculated, bypassed or let out, in a finished design or a draft" {
+  var changed = office()
+  changed.airflows["return"] = airflow(each(AirflowKind.supply, :extract), "roof-fan", "ahu", 1)
+  changed.airflows["relief"] = airflow(:extract, "ring-a", each("outdoors", "roof-fan"), 1)
+  expect changed.faults() == []
+
+  var draft = flat()
+  draft.airflows["return"] = airflow(:extract, "exhaust-fan", "supply-fan", 1)
+  draft.airflows.swap_remove(each(draft.airflows.keys()))
+  expect draft.faults() == []
+}
+
+test "a duct of the wrong kind is found even where air is recirculated" {
+  var changed = flat()
+  changed.airflows["return"] = airflow(:extract, "exhaust-fan", "supply-fan", 1)
+  changed.airflows["east-duct"].kind = :extract
+  expect changed.faults() == [Fault { at: "east-duct", problem: :wrong_kind }]
 }
 
 test "no node is called outdoors" {

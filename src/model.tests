@@ -2,7 +2,7 @@
 // approval remembers every input that it depended on, and stands for as long as those are the same.
 import json
 import ./balance { Imbalance }
-import ./design { Airflow, Design, LitresPerSecond, Name }
+import ./design { Airflow, AirflowKind, Design, LitresPerSecond, Name }
 
 // Pieces are named as they are in a request.
 pub data Model { design: Design, approved: Map<Text, List<Text>> = Map() }
@@ -84,9 +84,45 @@ pub fn Model.fits(self, airflow: Airflow) -> Bool {
   }
 }
 
+// A node, and those that it passes supply on to, or draws extract from, however indirectly.
+fn Model.toward_rooms(self, node: Name, kind: AirflowKind) -> List<Name> {
+  var found: List<Name> = [node], done = 0
+  while done < found.size {
+    for _, each in @design.airflows {
+      (outer, inner) = if kind is :supply { (each.from, each.to) } else { (each.to, each.from) }
+      if each.kind == kind and outer == found[done] { found.push_unique(inner) }
+    }
+
+    done += 1
+  }
+
+  found
+}
+
+fn Model.serves_a_room(self, node: Name, kind: AirflowKind) -> Bool {
+  @toward_rooms(node, kind).any(each => @owner(each).starts_with("room:"))
+}
+
+// README.md's rule about a duct in the middle of a run of the other kind.
+fn Model.breaks_a_run(self, duct: Airflow) -> Bool {
+  if not [duct.from, duct.to].all(end => @owner(end).starts_with("branch:")) { return false }
+  (other, outer, inner) = if duct.kind is :supply {
+    (AirflowKind.extract, duct.from, duct.to)
+  } else {
+    (AirflowKind.supply, duct.to, duct.from)
+  }
+
+  beyond = @toward_rooms(inner, duct.kind)
+  @serves_a_room(outer, other)
+    and not @serves_a_room(outer, duct.kind)
+    and @design.airflows.any((_, each) => {
+      each.kind == other and beyond.has(if other is :supply { each.to } else { each.from })
+    })
+}
+
 pub fn Model.is_valid(self) -> Bool {
   not @design.nodes.has("outdoors")
-    and @design.airflows.all((_, airflow) => @fits(airflow))
+    and @design.airflows.all((_, airflow) => @fits(airflow) and not @breaks_a_run(airflow))
     and @pieces().all(piece => not @all_under(piece).has(piece))
 }
 
