@@ -165,6 +165,18 @@ test "only an engineer submits a design, and only a reviewer decides on it" {
   })
 }
 
+test "a design isn't parsed for someone who may not submit it" {
+  with_server(() => {
+    team = new_team()
+    path = "{team.path}/revisions"
+    expect team.engineer.post(path, "[").status() == 400
+    expect new_user("outsider").post(path, "[").status() == 404
+    for other in [team.reviewer, team.installer, admin()] {
+      expect other.post(path, "[").status() == 403
+    }
+  })
+}
+
 test "a write that's under way when its token is revoked saves nothing" {
   with_server(() => {
     team = new_team()
