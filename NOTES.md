@@ -40,6 +40,8 @@
 - A project starts at revision 0, which is empty and has nothing to approve.
 - A design that doesn't balance can be saved. One that's the same as the latest gets 200, and makes
   no revision. One that's `based_on` any but the latest gets 409.
+- Anyone but a project's engineer who submits a design gets 403 or 404, whatever they send, even if
+  it repeats a write that was saved while they were one.
 - A change of tolerance is a revision too, so it outdates the one before.
 - A difference of exactly the tolerance passes. A room with no airflows balances.
 - Notes are inputs, since installers read them. The order of nodes and airflows isn't one.

@@ -26,7 +26,16 @@ pub fn add_routes(edit router: http.Router<Text>) {
 data Submission is Json { based_on: Int, nodes: Nodes, airflows: Airflows }
 data Invalid is Json { error: Text = "invalid_design", message: Text, faults: List<Fault> }
 
-fn submit(caller: SignedIn<Text>, request: Request, id: Str, sent: Submission) -> Response {
+fn submit(
+  caller: SignedIn<Text>,
+  request: Request,
+  id: Str,
+  body: http.Later<Submission>,
+) -> Response {
+  // A large body is costly to parse, so the role is checked before that, as well as in the write.
+  _ = access.project(database.state(), access.reader(caller), id, :revise)
+  sent = body.read()
+
   database.write(request, caller, (state, tx) => {
     project = access.project(state, access.writer(tx), id, :revise)
     if sent.based_on != project.review.revision { fail outdated() }
