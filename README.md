@@ -106,6 +106,8 @@ An approval is refused with the first of these that applies: 403 `wrong_role`, 4
 - Whoever saves a revision of a design counts as its author for good. No author approves any of it,
   and every approval is of the revision that's then the latest.
 - Only a project's reviewers approve or reject, and only its engineers change nodes and airflows.
+- Only the administrator changes users and roles, adds a project or sets a tolerance, and nobody else
+  but a project's engineers makes a revision.
 - Each approval that's given or withdrawn is stored as one decision, in the same write, and none is
   stored that didn't happen. A withdrawal's `built_on` is a piece directly under it that was
   withdrawn with it. With no `built_on`, the piece itself was changed or rejected.
@@ -131,13 +133,11 @@ that what's saved is what was sent, or that the reply is true. Those are tested,
 - Someone's list of projects doesn't change with the work in one where they're an installer or an
   outsider.
 
-That covers the routes that src/privacy.stet lists, and trusts each handler to pass the real caller.
-It says nothing of headers, or of the replies to writes. Those are tested, by playing a scene with
+It's also proved that the server has no read but those that src/privacy.stet lists. Each handler is
+trusted to call the function that the proof is about, and to pass it the real caller.
+This says nothing of headers, or of the replies to writes. Those are tested, by playing a scene with
 and without the hidden work, and comparing all that an installer or an outsider is sent. Nothing
 checks how long a reply takes.
-
-**Checked at run time, on every write:** only the administrator changes users and roles, adds a
-project or sets a tolerance, and nobody else but a project's engineers makes a revision.
 
 **Only tested:** finding a design's faults, surviving a crash or a full disk, signing in, paging, and
 the largest design. The slow model starts from a flat, an office or nothing, and adds, removes,

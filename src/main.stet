@@ -23,6 +23,8 @@ import ./status
 import ./users
 
 fn add_routes(edit router: http.Router<Text>) {
+  claim before http.Router.adds(_, route, _) { route.writes or privacy.accounts_for(route.text) }
+
   users.add_routes(edit router)
   projects.add_routes(edit router)
   revisions.add_routes(edit router)

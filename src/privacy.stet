@@ -21,6 +21,19 @@ pub type Get =
   | revision(Int)
   | decisions(PageQuery)
 
+// main.stet claims that these are the only routes that read. Before you list another, give it a
+// case in `Get`, or a proof of its own.
+pub spec fn accounts_for(route: Str) -> Bool {
+  route == "GET /healthz"
+    or route == "GET /projects"
+    or route == "GET /projects/:id"
+    or route == "GET /projects/:id/approved"
+    or route == "GET /projects/:id/pieces"
+    or route == "GET /projects/:id/revisions"
+    or route == "GET /projects/:id/revisions/:number"
+    or route == "GET /projects/:id/decisions"
+}
+
 type Outcome = replied(Text) | refused(error.Error)
 
 fn reply_to(state: State, person: Person, id: Str, get: Get) -> Text {

@@ -194,10 +194,11 @@ pub State is saved_state.Stored {
 
     same_people = users.all_changes(before.users, (_, _, _) => false)
       and roles.all_changes(before.roles, (_, _, _) => false)
-    tx.guard_rule(
+    kept_people = tx.keeps_rule(
       "only the administrator changes users and roles",
       same_people or tx.role >= administrator_role,
     )
+    proved require kept_people
 
     history_stays = revisions.all_old_rows(before.revisions, _ => false)
       and designs.all_old_rows(before.designs, _ => false)
@@ -293,14 +294,17 @@ pub State is saved_state.Stored {
         before.designs.read((id, number - 1), was => was.tolerance) == design?.tolerance
       })
 
-    tx.guard_rule("only the administrator sets a tolerance", by_administrator)
+    kept_tolerance = tx.keeps_rule("only the administrator sets a tolerance", by_administrator)
+    proved require kept_tolerance
 
     may_revise = tx.role >= administrator_role
       or designs.all_changes(
         before.designs,
         ((id, _), _, _) => before.roles.get((id, tx.user_id)) == :engineer,
       )
-    tx.guard_rule("only a project's engineers, or the administrator, revise it", may_revise)
+    kept_may_revise =
+      tx.keeps_rule("only a project's engineers, or the administrator, revise it", may_revise)
+    proved require kept_may_revise
 
     if not tx.skips_proof {
       proved require if before.is_sound() { after.is_sound() }
