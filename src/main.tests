@@ -8,6 +8,7 @@ import server/two_worlds
 import ./design { Airflows, Design, Nodes, Room }
 import ./edits { Building, Edit, Pick, edited, picked }
 import ./model { Model }
+import ./review { Approval }
 import ./samples { airflow, bottom_up, flat, flat_with_flow, room }
 import ./balance
 
@@ -342,6 +343,41 @@ test "a rejection is recorded with its reason, and takes back what was built on 
   })
 }
 
+test "an approval's comment is kept" {
+  with_server(() => {
+    team = new_team()
+    _ = team.submit(flat(), 0)
+    body = `{"piece":"room:study","revision":1,"comment":"quiet enough"}`
+    expect team.reviewer.post("{team.path}/approvals", body).status() == 201
+    expect team.engineer.get("{team.path}/decisions").text_at("items.0.comment") == "quiet enough"
+  })
+}
+
+test "a list has the same items when it's read one at a time" {
+  with_server(() => {
+    (team, _, school) = (team_with_approved_flat(), new_team("shop"), new_team("school"))
+    set_role(school.path, "flat-reviewer", "installer")
+    for (person, path, count) in [
+      (admin(), "{team.path}/revisions", 2),
+      (team.reviewer, "{team.path}/decisions", 8),
+      (admin(), "/projects", 3),
+      (team.reviewer, "/projects", 2),
+    ] {
+      whole = person.get(path)
+      var page = person.get("{path}?limit=1")
+      for at in 0..count {
+        if at > 0 {
+          page = person.get("{path}?limit=1&from={page.text_at("next")}")
+        }
+
+        expect page.json_at("items") == "[{whole.json_at("items.{at}")}]"
+      }
+
+      expect page.json_at("next") == "null"
+    }
+  })
+}
+
 test "an installer sees what's approved now, and nothing else" {
   with_server(() => {
     team = new_team()
@@ -412,6 +448,25 @@ test "an engineer who becomes an installer can't have an old reply repeated" {
 
     set_role(team.path, "flat-engineer", "installer")
     expect not retrying.submit(draft, 0).contains("study")
+  })
+}
+
+test "a reviewer who is demoted or removed can't have an old reply repeated" {
+  with_server(() => {
+    team = new_team()
+    _ = team.submit(flat(), 0)
+    retrying = Team { ..team, reviewer: team.reviewer.with_header("idempotency-key", "k") }
+    for _ in 0..2 {
+      expect retrying.reject("room:study", 1).int_at("number") == 1
+    }
+
+    if each(false, true) {
+      set_role(team.path, "flat-reviewer", "installer")
+    } else {
+      expect admin().delete("{team.path}/members/flat-reviewer").status() == 204
+    }
+
+    expect retrying.reject("room:study", 1).text_at("error") == "already_done"
   })
 }
 
@@ -535,6 +590,21 @@ fn Team.expect_installers_view(self, model: Model) {
     == model.design.airflows.filter((_, each) => nodes.has(each.from) or nodes.has(each.to))
 }
 
+data Status is json.Json { approval: Approval?, builds_on: List<Text> }
+
+fn Team.expect_overview(self, expected: Expected) {
+  (overview, model) = (@reviewer.get("{@path}/pieces"), expected.model)
+  expect overview.int_at("revision") == expected.revision()
+  expect overview.json_at("imbalances") == json.encode(model.imbalances("system"))
+
+  statuses = decoded<Map<Text, Status>>(overview, "pieces")
+  expect statuses.keys().sorted() == model.pieces().sorted()
+  for piece, found in statuses {
+    expect (found.approval is not none) == model.approved.has(piece)
+    expect found.builds_on.sorted() == model.directly_under(piece).sorted()
+  }
+}
+
 // Reading the decisions in order has to lead to the approvals that stand now.
 fn Team.expect_history(self, expected: Expected) {
   for number, design in expected.designs {
@@ -586,6 +656,7 @@ test "the whole server agrees with the slow model" (building: Building, actions:
       }
 
       team.expect_installers_view(expected.model)
+      team.expect_overview(expected)
     }
 
     team.expect_history(expected)
