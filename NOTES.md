@@ -12,6 +12,8 @@
   by renaming it.
 - **Is the tolerance a flow or a percentage?** Here it's a flow in litres per second, the same at
   every node. The administrator sets it, so an engineer can't widen it to get a design through.
+- **Should the whole building have to balance too?** Here only each node does, so small differences
+  can add up. At a tolerance of 0.5, twenty junctions in a row can deliver 10 L/s from an intake of 0.
 - **Should a wider tolerance leave approvals standing?** Here any change of tolerance withdraws
   them all, since each was given under the old one.
 - **Is a revision outdated if only another part of the building has changed?** Here it is. A
@@ -21,6 +23,10 @@
 - **May an installer know which revision a piece was approved on?** Here they may, as part of its
   approval, though the number tells them how many revisions came before. They also see the tolerance
   and the members, and can tell when an approval has gone.
+- **May an installer tell how large a draft is?** Here they can, roughly, by timing their reads, each
+  of which loads the latest design. Hiding that would take a second stored copy of what's approved.
+- **Should a project have a storage quota?** Here it has none, since every revision has to be kept.
+  So one engineer can fill the disk, and then every project's writes get 507.
 
 ## Rules that must always hold
 1. Nothing is approved unless air in matches air out, within the project's tolerance, at every
@@ -34,7 +40,7 @@
 6. Only a project's engineers change its nodes and airflows, only the administrator sets its
    tolerance, and only its reviewers decide on it.
 7. Installers see only what's approved now, and outsiders see nothing. No count, order or refusal
-   gives the rest away, apart from what the last open question allows.
+   gives the rest away, apart from what the open questions allow.
 
 ## Other rules
 - A project starts at revision 0, which is empty and has nothing to approve.
@@ -57,4 +63,5 @@
 - A user has one role in each project, and is never deleted. To an outsider, a project gives 404.
 - The administrator can't submit or approve, but issues every token, and so has to be trusted not to
   give one person two names.
-- There's no quota on revisions or decisions. When the disk is full, writes get 507.
+- A repeated write gets 409 `already_done`, and not its first reply, if that had a token or was very
+  large, or if any of the caller's roles has changed since. A token that's lost has to be replaced.

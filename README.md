@@ -140,5 +140,6 @@ and without the hidden work, and comparing all that an installer or an outsider 
 checks how long a reply takes.
 
 **Only tested:** finding a design's faults, surviving a crash or a full disk, signing in, paging, and
-the largest design. The slow model starts from a flat, an office or nothing, and adds, removes,
-converts and annotates nodes and airflows.
+the largest design. The proofs go by each airflow's kind to say what a branch builds on, and refusing
+a wrong kind is only tested. The slow model starts from a flat, an office or nothing, and adds,
+removes, converts and annotates nodes and airflows.
