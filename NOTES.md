@@ -1,32 +1,7 @@
 # Notes
 
 ## Open questions
-- **Which rooms does a branch serve where supply and extract meet?** At a junction or fan that both
-  supplies rooms and extracts from them, either kind of duct makes sense, so the engineer's is
-  trusted, and a mistake there can leave rooms out of what a branch covers. The system still covers
-  them. Making each junction and fan either supply or extract would close that, but would rule out
-  recirculation.
-- **How far does "their own work" reach?** Here it's the whole project: whoever has saved any
-  revision of a design can never approve any piece of it. Tracking authors piece by piece would let
-  two engineers review each other's floors, but a colleague could then make someone's work look new
-  by renaming it.
-- **Is the tolerance a flow or a percentage?** Here it's a flow in litres per second, the same at
-  every node. The administrator sets it, so an engineer can't widen it to get a design through.
-- **Should the whole building have to balance too?** Here only each node does, so small differences
-  can add up. At a tolerance of 0.5, twenty junctions in a row can deliver 10 L/s from an intake of 0.
-- **Should a wider tolerance leave approvals standing?** Here any change of tolerance withdraws
-  them all, since each was given under the old one.
-- **Is a revision outdated if only another part of the building has changed?** Here it is. A
-  decision has to name the project's latest revision.
-- **Is a refused request a "decision"?** Here it isn't, and isn't stored. Approvals, rejections and
-  withdrawals are.
-- **May an installer know which revision a piece was approved on?** Here they may, as part of its
-  approval, though the number tells them how many revisions came before. They also see the tolerance
-  and the members, and can tell when an approval has gone.
-- **May an installer tell how large a draft is?** Here they can, roughly, by timing their reads, each
-  of which loads the latest design. Hiding that would take a second stored copy of what's approved.
-- **Should a project have a storage quota?** Here it has none, since every revision has to be kept.
-  So one engineer can fill the disk, and then every project's writes get 507.
+None.
 
 ## Rules that must always hold
 1. Nothing is approved unless air in matches air out, within the project's tolerance, at every
@@ -39,8 +14,14 @@
    with its true cause, and none that didn't happen.
 6. Only a project's engineers change its nodes and airflows, only the administrator sets its
    tolerance, and only its reviewers decide on it.
-7. Installers see only what's approved now, and outsiders see nothing. No count, order or refusal
-   gives the rest away, apart from what the open questions allow.
+7. Installers see what's approved, what once was, and when it went, but nothing of work that was
+   never approved. Outsiders see nothing. No notice names a cause, and no number, order, page or
+   refusal gives more away. Installers do see the tolerance, the members and each approval's
+   revision number, and timing can show a draft's size.
+8. Every withdrawal of a room or branch has exactly one `stop`, and every approval of it after that
+   exactly one `resume`. No notice is ever lost, changed or made up.
+9. A list of changes has every difference between its two sides, with true values, and nothing else.
+10. Only an installer raises their own mark, to the number of a notice. Nothing lowers it.
 
 ## Other rules
 - A project starts at revision 0, which is empty and has nothing to approve.
@@ -48,7 +29,10 @@
   no revision. One that's `based_on` any but the latest gets 409.
 - Anyone but a project's engineer who submits a design gets 403 or 404, whatever they send, even if
   it repeats a write that was saved while they were one.
-- A change of tolerance is a revision too, so it outdates the one before.
+- A change of tolerance is a revision too, so it outdates the one before. It withdraws every
+  approval, even if the tolerance is wider.
+- A decision has to name the project's latest revision, even if only another part has changed.
+- A refused request isn't a decision, and isn't stored.
 - A difference of exactly the tolerance passes. A room with no airflows balances.
 - Notes are inputs, since installers read them. The order of nodes and airflows isn't one.
 - A transfer is an input of both its rooms, but neither room builds on the other.
@@ -60,6 +44,10 @@
 - An approval stands after its reviewer leaves the project or takes another role.
 - `…/approved` lists nodes and airflows by name, since the design's own order would give unapproved
   work away.
+- Notices and changes are sorted by their text's bytes, so `room:Z` comes before `room:a`.
+- A piece that comes back after `removed`, and is approved, gets `resume`.
+- `?unread=true` goes by the caller's mark whatever their role is now. It's 0 if they never had one.
+- `…/changes` and acknowledging check the caller's role first, so 403 and 404 come before 400.
 - A user has one role in each project, and is never deleted. To an outsider, a project gives 404.
 - The administrator can't submit or approve, but issues every token, and so has to be trusted not to
   give one person two names.
