@@ -49,6 +49,7 @@ fn approve(caller: SignedIn<Text>, request: Request, id: Str, sent: NewApproval)
 
     decision = Decision { piece, verdict: :approved, revision, by, at, comment }
     state.record(id, edit project, decision)
+    state.announce(id, project.decision_count, design)
     state.projects.put(id, project)
     Created(entry(project.decision_count, decision)).respond()
   })
@@ -101,6 +102,7 @@ fn reject(caller: SignedIn<Text>, request: Request, id: Str, sent: NewRejection)
 
     withdrawals = project.review.reject(design, piece)
     state.record_withdrawals(tx, id, edit project, withdrawals)
+    state.announce(id, project.decision_count, design)
     state.projects.put(id, project)
     Created(reply).respond()
   })

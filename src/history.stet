@@ -54,6 +54,18 @@ pub fn State.record_withdrawals(
   }
 }
 
+// Posts the notices that are due for the project's decisions up to number `last`, which ends a
+// request. `design` is that of the revision that they're on.
+pub fn State.announce(edit self, id: Str, last: Int, design: Design) {
+  done = @board.followed(id)
+  var decisions = List<Decision>()
+  for number in done..last {
+    decisions.push(@decisions.get((id, number + 1)) else panic("the history has no gaps"))
+  }
+
+  @board.follow(id, decisions, design)
+}
+
 spec fn State.has_withdrawal(self, key: (Text, Int), withdrawal: Withdrawal) -> Bool {
   @decisions.row(key) is some(decision)
     and decision.verdict is :withdrawn

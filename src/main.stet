@@ -1,10 +1,10 @@
 // An HTTP service for reviewing ventilation duct designs. NOTES.md lists the rules that must always
 // hold, and README.md says what checks each.
 //
-// - design, balance, pieces, coverage, changes and review are the rules, as pure functions.
-// - state has the stored data, and what every change to it has to keep true.
-// - access says who may do what, and users, projects, revisions, decisions and status are the
-//   routes.
+// - design, balance, pieces, coverage, changes, inputs and review are the rules, as pure functions.
+// - state has the stored data, and what every change to it has to keep true. board has its notices.
+// - access says who may do what, and users, projects, revisions, decisions, status and notices are
+//   the routes.
 // - privacy proves that no GET gives a project away to an outsider, or its drafts to an installer.
 
 import cores
@@ -15,6 +15,7 @@ import server/http
 import server/saved_state
 import server/saved_state_disk
 import ./decisions
+import ./notices
 import ./privacy
 import ./projects
 import ./revisions
@@ -30,6 +31,7 @@ fn add_routes(edit router: http.Router<Text>) {
   revisions.add_routes(edit router)
   decisions.add_routes(edit router)
   status.add_routes(edit router)
+  notices.add_routes(edit router)
   router.health("/healthz", () => true)
 }
 

@@ -5,11 +5,11 @@ import server/access_test { Customer }
 import server/request_search
 import server/scenarios { Reply, TestClient, anonymous, as_user, kill, start, wait }
 import server/two_worlds
-import ./design { Airflows, Design, Nodes, Room }
+import ./design { Airflows, Design, Flow, Name, Nodes, Room }
 import ./edits { Building, Edit, Pick, edited, picked }
 import ./model { Model }
 import ./review { Approval }
-import ./samples { airflow, bottom_up, flat, flat_with_flow, room }
+import ./samples { airflow, bottom_up, flat, flat_with_flow, room, small_flat }
 import ./balance
 
 with scenarios
@@ -410,6 +410,113 @@ test "the overview shows what each piece builds on, and which are approved" {
   })
 }
 
+fn Team.approve_all(self, pieces: [Str], revision: Int) {
+  for piece in pieces { expect @approve(piece, revision).status() == 201 }
+}
+
+fn team_with_small_flat(name: Str = "flat") -> Team {
+  team = new_team(name)
+  expect team.submit(small_flat(30), 0).status() == 201
+  team.approve_all(["room:bedroom", "room:bathroom", "branch:main", "system"], 1)
+  team
+}
+
+fn Team.notices(self) -> Reply { @installer.get("{@path}/notices?limit=200") }
+
+// Each notice's number, kind, piece and `approved_on`.
+fn headlines(page: Reply) -> List<Text> {
+  List.filled_by(page.int_at("items.size"), at => {
+    ["number", "kind", "piece", "approved_on"]
+      .map(name => page.text_at("items.{at}.{name}"))
+      .join(" ")
+  })
+}
+
+const all_stopped: List<Text> = [
+  "1 stop branch:main 1",
+  "2 stop room:bathroom 1",
+  "3 stop room:bedroom 1",
+]
+
+// The JSON for a change of flow in these airflows of the small flat.
+fn flow_changes(names: [Name], before: Flow, after: Flow) -> Text {
+  changes = names.map(
+    name => json.object()
+      .put("input", "airflow:{name}")
+      .put("before", small_flat(before).airflows[name])
+      .put("after", small_flat(after).airflows[name])
+      .finish()
+  )
+  "[{changes.join(",")}]"
+}
+
+test "the site is told to stop, and then what changed, but not what came between" {
+  with_server(() => {
+    team = team_with_small_flat()
+    expect team.notices().body == `{"items":[],"next":null}`
+    _ = team.submit(small_flat(40), 1)
+    stops = team.notices()
+    expect headlines(stops) == all_stopped and not stops.contains("changes")
+    expect stops.json_at("items.0.nodes") == `{"fan":{"kind":"fan","branch":"main"}}`
+    expect decoded<Airflows>(stops, "items.0.airflows").map((name, each) => "{name} {each.flow}")
+      == ["grille 30.00", "intake 30.00"]
+
+    _ = team.submit(small_flat(35), 2)
+    team.approve_all(["room:bedroom", "branch:main"], 3)
+    page = team.notices()
+    expect headlines(page) == all_stopped + ["4 resume room:bedroom 3", "5 resume branch:main 3"]
+    expect page.json_at("items.3.airflows.door.flow") == "35.00"
+    expect page.json_at("items.3.changes") == flow_changes(["door", "grille"], 30, 35)
+    expect page.json_at("items.4.changes") == flow_changes(["grille", "intake"], 30, 35)
+    expect not page.body.contains(`"flow":40`)
+    for other in [team.engineer, team.reviewer, admin()] {
+      expect other.get("{team.path}/notices").body == page.body
+    }
+  })
+}
+
+test "the notices don't tell a rejection from a revision" {
+  with_server(() => {
+    (rejected, revised) = (team_with_small_flat("one"), team_with_small_flat("other"))
+    var noted = small_flat(30)
+    noted.nodes["bedroom"] = :room(Room { note: "faces north" })
+    _ = rejected.reject("room:bedroom", 1)
+    _ = revised.submit(noted, 1)
+
+    (one, other) = (rejected.notices(), revised.notices())
+    expect headlines(one) == ["1 stop branch:main 1", "2 stop room:bedroom 1"]
+    expect one.body.replace(one.text_at("items.0.at"), other.text_at("items.0.at")) == other.body
+
+    rejected.approve_all(["room:bedroom"], 1)
+    expect headlines(rejected.notices())[2..] == ["3 resume room:bedroom 1"]
+    expect rejected.notices().json_at("items.2.changes") == "[]"
+  })
+}
+
+test "a piece is removed once the system is approved without it, and resumes if it comes back" {
+  with_server(() => {
+    team = team_with_small_flat()
+    _ = team.submit(small_flat(30, "wc"), 1)
+    team.approve_all(["room:bedroom", "room:wc", "branch:main", "system"], 2)
+    page = team.notices()
+    expect headlines(page)
+      == all_stopped
+        + ["4 resume room:bedroom 2", "5 resume branch:main 2", "6 removed room:bathroom 1"]
+    expect page.int_at("items.3.changes.size") == 1
+    expect page.text_at("items.3.changes.0.input") == "airflow:door"
+    expect page.json_at("items.4.changes") == "[]"
+
+    _ = team.reject("system", 2)
+    team.approve_all(["system"], 2)
+    expect team.notices().body == page.body
+
+    _ = team.submit(small_flat(35), 2)
+    team.approve_all(["room:bathroom"], 3)
+    expect headlines(team.notices())[9..] == ["10 resume room:bathroom 3"]
+    expect team.notices().json_at("items.9.changes") == flow_changes(["door", "vent"], 30, 35)
+  })
+}
+
 // This runs many times, with a crash, a power loss, a full disk or a failed sync at each step.
 test "whatever fails, a revision and its withdrawals are saved together, and once" {
   set_time_limit(5m)
@@ -422,9 +529,11 @@ test "whatever fails, a revision and its withdrawals are saved together, and onc
     is_saved = team.reviewer.get(team.path).int_at("revision") == 2
     if reply.end is :status(201) { expect is_saved }
     expect team.installer.get("{team.path}/approved").contains("room:study") == not is_saved
+    expect team.notices().int_at("items.size") == if is_saved { 3 } else { 0 }
 
     expect retrying.submit(change, 1).int_at("revision") == 2
     expect team.reviewer.get("{team.path}/decisions").int_at("items.size") == 12
+    expect team.notices().int_at("items.size") == 3
   })
 }
 
@@ -684,7 +793,10 @@ fn set_up_customer(name: Str) -> Customer {
       (team.engineer, "POST /projects/:id/approvals"),
       (team.engineer, "POST /projects/:id/rejections"),
       (team.reviewer, "POST /projects/:id/revisions"),
-      (team.installer, "/projects/:id/* except /projects/:id /projects/:id/approved"),
+      (
+        team.installer,
+        "/projects/:id/* except /projects/:id /projects/:id/approved /projects/:id/notices",
+      ),
     ],
     leavers: [(leaver, admin().new_request("DELETE", "{team.path}/members/{name}-leaver", ""))],
   }

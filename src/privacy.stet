@@ -6,6 +6,7 @@ import ./access { Person }
 import ./changes { has_same_inputs }
 import ./decisions
 import ./design { Design }
+import ./notices
 import ./paging { PageQuery }
 import ./projects
 import ./revisions
@@ -20,6 +21,7 @@ pub type Get =
   | revisions(PageQuery)
   | revision(Int)
   | decisions(PageQuery)
+  | notices(PageQuery)
 
 // main.stet claims that these are the only routes that read. Before you list another, give it a
 // case in `Get`, or a proof of its own.
@@ -32,6 +34,7 @@ pub spec fn accounts_for(route: Str) -> Bool {
     or route == "GET /projects/:id/revisions"
     or route == "GET /projects/:id/revisions/:number"
     or route == "GET /projects/:id/decisions"
+    or route == "GET /projects/:id/notices"
 }
 
 type Outcome = replied(Text) | refused(error.Error)
@@ -44,6 +47,7 @@ fn reply_to(state: State, person: Person, id: Str, get: Get) -> Text {
     :revisions(query) => json.encode(revisions.listed(state, person, id, query))
     :revision(number) => json.encode(revisions.whole(state, person, id, number))
     :decisions(query) => json.encode(decisions.entries(state, person, id, query))
+    :notices(query) => json.encode(notices.entries(state, person, id, query))
   }
 }
 
@@ -70,10 +74,13 @@ pub fn outsider_learns_nothing(
 }
 
 // Whether two states agree on all that an installer is meant to see of a project: its members, name
-// and tolerance, its standing approvals, and the inputs of the approved pieces. The rest of the
-// design, its revision, its authors and its history may all differ.
+// and tolerance, its standing approvals, the inputs of the approved pieces, and the notices with
+// what was once approved. The rest of the design, its revision, its authors and its history may all
+// differ.
 spec fn agree_on_approved(one: State, other: State, id: Str) -> Bool {
   identical(one.roles, other.roles)
+    and identical(one.board.notices, other.board.notices)
+    and identical(one.board.approved_inputs, other.board.approved_inputs)
     and one.projects.row(id) is some(a)
     and other.projects.row(id) is some(b)
     and one.designs.row((id, a.review.revision)) is some(a_design)

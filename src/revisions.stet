@@ -85,6 +85,7 @@ fn save(
 
   withdrawals = project.review.revise(current, next, tx.user_id)
   state.record_withdrawals(tx, id, edit project, withdrawals)
+  state.announce(id, project.decision_count, next)
   revision = project.review.revision
   state.revisions.insert((id, revision), Revision { by: tx.user_id, at: tx.now })
   state.designs.insert((id, revision), next)

@@ -53,6 +53,20 @@ pub const bottom_up: List<Text> = [
   "branch:trunk", "system",
 ]
 
+// The flat in README.md, with every flow at this rate.
+pub fn small_flat(flow: Flow, bathroom: Name = "bathroom") -> Design {
+  Design {
+    tolerance: 0.5,
+    nodes: Map.of_pairs([("fan", fan("main")), ("bedroom", room()), (bathroom, room())]),
+    airflows: Map.of_pairs([
+      ("intake", airflow(:supply, "outdoors", "fan", flow)),
+      ("grille", airflow(:supply, "fan", "bedroom", flow)),
+      ("door", airflow(:transfer, "bedroom", bathroom, flow)),
+      ("vent", airflow(:extract, bathroom, "outdoors", flow)),
+    ]),
+  }
+}
+
 // An office that balances exactly, and has what the flat lacks: a ring duct, a room that's named
 // like a branch, extract through two branches, and a plenum that two branches build on. Air only
 // passes through the plenum as it would through a room, so it can become one with no other change.

@@ -4,6 +4,7 @@ part history
 import error
 import server/saved_state { Tx }
 import server/store
+import ./board { Board }
 import ./coverage { covers }
 import ./design { Design }
 import ./pieces { Piece, builds_on }
@@ -73,6 +74,8 @@ pub type State {
   pub revisions: store.Table<(Text, Int), Revision, store.OnDisk> = store.Table(),
   pub designs: store.Table<(Text, Int), Design, store.OnDisk> = store.Table(),
   pub decisions: store.Table<(Text, Int), Decision, store.OnDisk> = store.Table(),
+
+  pub board: Board = Board(),
 }
 
 pub State is store.Tables
@@ -185,7 +188,7 @@ pub State is saved_state.Stored {
 
   fn rules(before: State, after: State, edit tx: Tx) {
     // A new table won't compile until it's listed here.
-    State { users, projects, roles, revisions, designs, decisions } = after
+    State { users, projects, roles, revisions, designs, decisions, board: _ } = after
 
     // Work is credited by name, so a name has to mean the same person for good.
     users_stay = users.all_changes(before.users, (_, _, user) => user is not none)

@@ -107,7 +107,7 @@ fn approved_part(design: Design, review: Review) -> Approved {
 }
 
 // The design's own order comes from its latest revision, so it would give unapproved work away.
-fn in_name_order<V: Copy>(entries: Map<Name, V>) -> Map<Name, V> {
+pub fn in_name_order<V: Copy>(entries: Map<Name, V>) -> Map<Name, V> {
   claim every name: Name { identical(result.get(name), entries.get(name)) }
   claim is_in_name_order(result)
 
