@@ -517,6 +517,58 @@ test "a piece is removed once the system is approved without it, and resumes if 
   })
 }
 
+fn Team.changes(self, piece: Str) -> Reply { @reviewer.get("{@path}/changes?piece={piece}") }
+
+test "a piece's changes are those in all that it covers, since it was last approved" {
+  with_server(() => {
+    team = team_with_small_flat()
+    _ = team.submit(small_flat(40), 1)
+    expect team.changes("branch:main").body
+      == `{"piece":"branch:main","approved_on":1,"revision":2,"changes":`
+        + flow_changes(["door", "grille", "intake"], 30, 40)
+        + "}"
+    expect team.changes("system").json_at("changes")
+      == flow_changes(["door", "grille", "intake", "vent"], 30, 40)
+
+    _ = team.submit(small_flat(35), 2)
+    team.approve_all(["room:bedroom"], 3)
+    unchanged = `{"piece":"room:bedroom","approved_on":3,"revision":3,"changes":[]}`
+    expect team.changes("room:bedroom").body == unchanged
+    _ = team.reject("room:bedroom", 3)
+    expect team.changes("room:bedroom").body == unchanged
+  })
+}
+
+test "a renamed room has lost all of its inputs, and its new name was never approved" {
+  with_server(() => {
+    team = team_with_small_flat()
+    _ = team.submit(small_flat(30, "wc"), 1)
+    gone = team.changes("room:bathroom")
+    expect gone.int_at("changes.size") == 3
+    for at, input in ["airflow:door", "airflow:vent", "node:bathroom"] {
+      expect gone.text_at("changes.{at}.input") == input
+      expect gone.json_at("changes.{at}.after") == "null"
+    }
+
+    refusal = team.changes("room:wc")
+    expect refusal.status() == 404 and refusal.text_at("error") == "never_approved"
+    for piece in ["", "bedroom", "room:", "system:x"] { expect team.changes(piece).status() == 400 }
+    expect team.engineer.get("{team.path}/changes").status() == 400
+  })
+}
+
+test "a new tolerance stops everything, and is the only change" {
+  with_server(() => {
+    team = team_with_small_flat()
+    _ = admin().put("{team.path}/tolerance", `{"tolerance":1}`)
+    expect headlines(team.notices()) == all_stopped
+    widened = `[{"input":"tolerance","before":0.50,"after":1.00}]`
+    expect team.changes("room:bedroom").json_at("changes") == widened
+    team.approve_all(["room:bedroom"], 2)
+    expect team.notices().json_at("items.3.changes") == widened
+  })
+}
+
 // This runs many times, with a crash, a power loss, a full disk or a failed sync at each step.
 test "whatever fails, a revision and its withdrawals are saved together, and once" {
   set_time_limit(5m)
@@ -781,6 +833,7 @@ fn set_up_customer(name: Str) -> Customer {
   _ = team.approve("room:study", 1)
   _ = team.approve("room:bedroom", 1)
   _ = team.reject("room:bedroom", 1)
+  _ = team.changes("room:bedroom")
 
   leaver = new_member(team.path, "{name}-leaver", "engineer")
   Customer {

@@ -18,6 +18,7 @@ pub type Get =
   | details
   | approved
   | pieces
+  | changes(Text)
   | revisions(PageQuery)
   | revision(Int)
   | decisions(PageQuery)
@@ -31,6 +32,7 @@ pub spec fn accounts_for(route: Str) -> Bool {
     or route == "GET /projects/:id"
     or route == "GET /projects/:id/approved"
     or route == "GET /projects/:id/pieces"
+    or route == "GET /projects/:id/changes"
     or route == "GET /projects/:id/revisions"
     or route == "GET /projects/:id/revisions/:number"
     or route == "GET /projects/:id/decisions"
@@ -44,6 +46,7 @@ fn reply_to(state: State, person: Person, id: Str, get: Get) -> Text {
     :details => json.encode(projects.details(state, person, id))
     :approved => json.encode(status.approved(state, person, id))
     :pieces => json.encode(status.overview(state, person, id))
+    :changes(piece) => json.encode(status.comparison(state, person, id, piece))
     :revisions(query) => json.encode(revisions.listed(state, person, id, query))
     :revision(number) => json.encode(revisions.whole(state, person, id, number))
     :decisions(query) => json.encode(decisions.entries(state, person, id, query))

@@ -1,5 +1,6 @@
-// What's approved now: an overview for engineers and reviewers, and the approved part of the design
-// for installers.
+// What's approved now: an overview for engineers and reviewers, what has changed since a piece was
+// approved, and the approved part of the design for installers.
+import error
 import json { Json }
 import server/http { Request, SignedIn }
 import server/verbs { Verbs }
@@ -7,12 +8,14 @@ import ./access { Person }
 import ./balance { Imbalance }
 import ./changes { has_same_inputs }
 import ./design { Airflows, Design, Name, Nodes }
+import ./inputs { Change }
 import ./pieces { Piece, piece_at }
 import ./review { Approval, Review }
 import ./state { database, State }
 
 pub fn add_routes(edit router: http.Router<Text>) {
   router.read("GET /projects/:id/pieces", show_pieces)
+  router.read("GET /projects/:id/changes", show_changes)
   router.read("GET /projects/:id/approved", show_approved)
 }
 
@@ -42,6 +45,36 @@ pub fn overview(state: State, person: Person, id: Str) -> Overview {
     revision: project.review.revision,
     pieces: statuses,
     imbalances: balance.imbalances(design, design.nodes.keys()),
+  }
+}
+
+// The piece is read later, so that a caller who may not ask is told that first.
+data PieceQuery is http.Query { piece: Text = "" }
+
+pub data Comparison is Json { piece: Piece, approved_on: Int, revision: Int, changes: List<Change> }
+
+fn show_changes(
+  caller: SignedIn<Text>,
+  request: Request,
+  id: Str,
+  query: PieceQuery,
+) -> Comparison {
+  database.read(request, state => comparison(state, access.reader(caller), id, query.piece))
+}
+
+pub fn comparison(state: State, person: Person, id: Str, asked: Str) -> Comparison {
+  project = access.project(state, person, id, :read_work)
+  piece = error.check_field("piece", Piece.read(asked), "must be room:NAME, branch:NAME or system")
+  approved_on = state.board.approved_on.get((id, "{piece}"))
+    else fail error.new(404, "that piece has never been approved", code: "never_approved")
+
+  before = state.designs.get((id, approved_on)) else panic("every revision has a design")
+  after = state.latest_design(id, project)
+  Comparison {
+    piece,
+    approved_on,
+    revision: project.review.revision,
+    changes: inputs.differences(inputs.covered(before, piece), inputs.covered(after, piece)),
   }
 }
 
