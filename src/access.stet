@@ -4,13 +4,14 @@ import server/http { SignedIn }
 import server/saved_state { Tx }
 import ./state { administrator_role, Project, Role, State }
 
-pub type Action = read_approved | read_work | revise | decide
+pub type Action = read_approved | read_work | revise | decide | acknowledge
 
 table may(role: Role, action: Action) -> Bool {
   _                      | :read_approved => true
   :engineer or :reviewer | :read_work     => true
   :engineer              | :revise        => true
   :reviewer              | :decide        => true
+  :installer             | :acknowledge   => true
   _                      | _              => false
 }
 
@@ -38,6 +39,7 @@ pub fn project(state: State, person: Person, id: Str, action: Action) -> Project
       :read_work => role is some(:engineer | :reviewer)
       :revise => role == :engineer
       :decide => role == :reviewer
+      :acknowledge => role == :installer
     }
   }
 

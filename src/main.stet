@@ -3,8 +3,8 @@
 //
 // - design, balance, pieces, coverage, changes, inputs and review are the rules, as pure functions.
 // - state has the stored data, and what every change to it has to keep true. board has its notices.
-// - access says who may do what, and users, projects, revisions, decisions, status and notices are
-//   the routes.
+// - access says who may do what, and users, projects, revisions, decisions, status, notices and
+//   acknowledgements are the routes.
 // - privacy proves that no GET gives a project away to an outsider, or its drafts to an installer.
 
 import cores
@@ -14,6 +14,7 @@ import server/config
 import server/http
 import server/saved_state
 import server/saved_state_disk
+import ./acknowledgements
 import ./decisions
 import ./notices
 import ./privacy
@@ -32,6 +33,7 @@ fn add_routes(edit router: http.Router<Text>) {
   decisions.add_routes(edit router)
   status.add_routes(edit router)
   notices.add_routes(edit router)
+  acknowledgements.add_routes(edit router)
   router.health("/healthz", () => true)
 }
 

@@ -360,6 +360,7 @@ test "a list has the same items when it's read one at a time" {
     for (person, path, count) in [
       (admin(), "{team.path}/revisions", 2),
       (team.reviewer, "{team.path}/decisions", 8),
+      (admin(), "{school.path}/acknowledgements", 2),
       (admin(), "/projects", 3),
       (team.reviewer, "/projects", 2),
     ] {
@@ -566,6 +567,98 @@ test "a new tolerance stops everything, and is the only change" {
     expect team.changes("room:bedroom").json_at("changes") == widened
     team.approve_all(["room:bedroom"], 2)
     expect team.notices().json_at("items.3.changes") == widened
+  })
+}
+
+fn Team.acknowledge(self, person: TestClient, through: Int) -> Reply {
+  person.post("{@path}/acknowledgements", json.object().put("through", through).finish())
+}
+
+fn Team.marks(self) -> Reply { @engineer.get("{@path}/acknowledgements") }
+
+test "each installer has a mark, which only rises, and outlasts leaving and a crash" {
+  with_server(() => {
+    team = team_with_small_flat()
+    set_role(team.path, "flat-installer", "reviewer")
+    ivy = new_member(team.path, "ivy", "installer")
+    ian = new_member(team.path, "ian", "installer")
+    _ = team.submit(small_flat(40), 1)
+    history = team.engineer.get("{team.path}/decisions").body
+
+    first = team.acknowledge(ivy, 2)
+    expect first.status() == 200 and first.body == `{"through":2}`
+    marks = team.marks()
+    expect marks.json_at("items.1.at") != "null"
+    expect marks.json_at("items")
+      == `[{"name":"ian","through":0,"at":null,"unread":3},{"name":"ivy","through":2,"at":`
+        + marks.json_at("items.1.at")
+        + `,"unread":1}]`
+
+    wait(1s)
+    for through in [1, 2] { expect team.acknowledge(ivy, through).body == first.body }
+    for through in [-1, 0, 4] {
+      refusal = team.acknowledge(ivy, through)
+      expect refusal.status() == 404 and refusal.text_at("error") == "no_such_notice"
+    }
+
+    unread = "{team.path}/notices?unread=true"
+    expect headlines(ivy.get(unread)) == ["3 stop room:bedroom 1"]
+    expect headlines(ivy.get("{team.path}/notices")) == all_stopped
+    for other in [ian, admin()] { expect headlines(other.get(unread)) == all_stopped }
+
+    expect admin().delete("{team.path}/members/ivy").status() == 204
+    expect not team.marks().contains("ivy")
+    set_role(team.path, "ivy", "engineer")
+    expect headlines(ivy.get(unread)).size == 1 and not team.marks().contains("ivy")
+    set_role(team.path, "ivy", "installer")
+    kill()
+    start([])
+    expect team.marks().body == marks.body
+    expect team.engineer.get("{team.path}/decisions").body == history
+  })
+}
+
+test "acknowledging between pages of unread notices neither skips nor repeats one" {
+  with_server(() => {
+    team = team_with_small_flat()
+    _ = team.submit(small_flat(40), 1)
+    (limit, through) = each((2, 1), (2, 2), (1, 2))
+    unread = "{team.path}/notices?unread=true&limit={limit}"
+    next = team.installer.get(unread).text_at("next")
+    _ = team.acknowledge(team.installer, through)
+    expect headlines(team.installer.get("{unread}&from={next}")) == ["3 stop room:bedroom 1"]
+  })
+}
+
+test "when acknowledgements race, the highest is kept" {
+  with_server(() => {
+    team = team_with_small_flat()
+    _ = team.submit(small_flat(40), 1)
+    simulate(only: [], () => {
+      _ = tasks.map_index(3, i => team.acknowledge(team.installer, 3 - i))
+    })
+
+    expect team.marks().int_at("items.0.through") == 3
+  })
+}
+
+test "only installers acknowledge, and they can't read changes or marks" {
+  with_server(() => {
+    (team, outsider) = (team_with_small_flat(), new_user("outsider"))
+    _ = team.submit(small_flat(40), 1)
+    refusals = ["changes?piece=system", "changes", "acknowledgements"].map(
+      route => team.installer.get("{team.path}/{route}")
+    ) + [team.engineer, team.reviewer, admin()].map(other => team.acknowledge(other, 1))
+    for refusal in refusals {
+      expect refusal.status() == 403 and refusal.text_at("error") == "wrong_role"
+    }
+
+    reads = ["changes?piece=system", "changes", "notices", "acknowledgements"].map(
+      route => outsider.get("{team.path}/{route}")
+    )
+    for refusal in reads + [team.acknowledge(outsider, 1)] {
+      expect refusal.status() == 404 and refusal.body == outsider.get("/projects/none").body
+    }
   })
 }
 
@@ -834,6 +927,7 @@ fn set_up_customer(name: Str) -> Customer {
   _ = team.approve("room:bedroom", 1)
   _ = team.reject("room:bedroom", 1)
   _ = team.changes("room:bedroom")
+  _ = team.acknowledge(team.installer, 1)
 
   leaver = new_member(team.path, "{name}-leaver", "engineer")
   Customer {
@@ -845,10 +939,13 @@ fn set_up_customer(name: Str) -> Customer {
     refused: [
       (team.engineer, "POST /projects/:id/approvals"),
       (team.engineer, "POST /projects/:id/rejections"),
+      (team.engineer, "POST /projects/:id/acknowledgements"),
       (team.reviewer, "POST /projects/:id/revisions"),
+      (team.reviewer, "POST /projects/:id/acknowledgements"),
+      (team.installer, "GET /projects/:id/acknowledgements"),
       (
         team.installer,
-        "/projects/:id/* except /projects/:id /projects/:id/approved /projects/:id/notices",
+        "/projects/:id/* except /projects/:id /projects/:id/approved /projects/:id/notices /projects/:id/acknowledgements",
       ),
     ],
     leavers: [(leaver, admin().new_request("DELETE", "{team.path}/members/{name}-leaver", ""))],

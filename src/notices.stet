@@ -6,7 +6,7 @@ import ./access { Person }
 import ./board { ApprovedInputs, Notice, Notices }
 import ./design { Airflows, Design, Nodes }
 import ./inputs { Change }
-import ./paging { Page, PageQuery }
+import ./paging { Page, PageSize }
 import ./pieces { Piece }
 import ./state { database, State }
 import ./status { in_name_order }
@@ -24,18 +24,28 @@ pub data Entry is Json {
   changes: List<Change>?,
 }
 
-fn list(caller: SignedIn<Text>, request: Request, id: Str, query: PageQuery) -> Page<Entry> {
+pub data NoticeQuery is http.Query { from: Text = "", limit: PageSize = 50, unread: Bool = false }
+
+fn list(caller: SignedIn<Text>, request: Request, id: Str, query: NoticeQuery) -> Page<Entry> {
   database.read(request, state => entries(state, access.reader(caller), id, query))
 }
 
-pub fn entries(state: State, person: Person, id: Str, query: PageQuery) -> Page<Entry> {
+pub fn entries(state: State, person: Person, id: Str, query: NoticeQuery) -> Page<Entry> {
   _ = access.project(state, person, id, :read_approved)
-  page_of(state.board.notices, state.board.approved_inputs, id, query)
+  skipped = if query.unread { state.read_through(id, person.name) } else { 0 }
+  page_of(state.board.notices, state.board.approved_inputs, id, skipped, query)
 }
 
 // This is given just these tables, so that a proof knows that its result depends on nothing else.
-fn page_of(notices: Notices, approved: ApprovedInputs, id: Str, query: PageQuery) -> Page<Entry> {
-  page = notices.all().under(id).page(query.from, query.limit, ((_, number), notice) => {
+fn page_of(
+  notices: Notices,
+  approved: ApprovedInputs,
+  id: Str,
+  skipped: Int,
+  query: NoticeQuery,
+) -> Page<Entry> {
+  wanted = notices.all().under(id).after((id, skipped))
+  page = wanted.page(query.from, query.limit, ((_, number), notice) => {
     some(entry(approved, id, number, notice))
   })
 

@@ -3,10 +3,11 @@
 import error
 import json
 import ./access { Person }
+import ./acknowledgements
 import ./changes { has_same_inputs }
 import ./decisions
 import ./design { Design }
-import ./notices
+import ./notices { NoticeQuery }
 import ./paging { PageQuery }
 import ./projects
 import ./revisions
@@ -22,7 +23,8 @@ pub type Get =
   | revisions(PageQuery)
   | revision(Int)
   | decisions(PageQuery)
-  | notices(PageQuery)
+  | notices(NoticeQuery)
+  | acknowledgements(PageQuery)
 
 // main.stet claims that these are the only routes that read. Before you list another, give it a
 // case in `Get`, or a proof of its own.
@@ -37,6 +39,7 @@ pub spec fn accounts_for(route: Str) -> Bool {
     or route == "GET /projects/:id/revisions/:number"
     or route == "GET /projects/:id/decisions"
     or route == "GET /projects/:id/notices"
+    or route == "GET /projects/:id/acknowledgements"
 }
 
 type Outcome = replied(Text) | refused(error.Error)
@@ -51,6 +54,7 @@ fn reply_to(state: State, person: Person, id: Str, get: Get) -> Text {
     :revision(number) => json.encode(revisions.whole(state, person, id, number))
     :decisions(query) => json.encode(decisions.entries(state, person, id, query))
     :notices(query) => json.encode(notices.entries(state, person, id, query))
+    :acknowledgements(query) => json.encode(acknowledgements.entries(state, person, id, query))
   }
 }
 
@@ -106,6 +110,7 @@ pub fn installer_learns_only_approved(
 
   proof maps_go_by_entries()
   if one.roles.get((id, name)) != :installer { return proof_only(true) }
+  if one.read_through(id, name) != other.read_through(id, name) { return proof_only(true) }
   first = outcome_of(one, name, id, get)
   second = outcome_of(other, name, id, get)
   proof_only(not agree_on_approved(one, other, id) or identical(first, second))

@@ -62,6 +62,9 @@ pub data Decision {
   built_on: Piece? = none,
 }
 
+// The last notice that an installer has acknowledged, and when they did.
+pub data Mark { through: Int, at: Moment }
+
 // A project's history only grows, so it's kept on disk.
 pub type State {
   pub users: store.Table<Text, User, store.InMemory, UserIndexes> = store.Table(),  // by name
@@ -69,6 +72,7 @@ pub type State {
 
   // By project and user.
   pub roles: store.Table<(Text, Text), Role, store.InMemory, RoleIndexes> = store.Table(),
+  pub marks: store.Table<(Text, Text), Mark> = store.Table(),
 
   // By project and number.
   pub revisions: store.Table<(Text, Int), Revision, store.OnDisk> = store.Table(),
@@ -92,6 +96,10 @@ fn members_in(
   var members = Map<Text, Role>()
   for row in roles.all().under(id) { members[row.key().1] = row.value() }
   members
+}
+
+pub fn State.read_through(self, id: Str, name: Str) -> Int {
+  @marks.get((id, name))?.through else 0
 }
 
 pub fn State.latest_design(self, id: Str, project: Project) -> Design {
@@ -188,7 +196,7 @@ pub State is saved_state.Stored {
 
   fn rules(before: State, after: State, edit tx: Tx) {
     // A new table won't compile until it's listed here.
-    State { users, projects, roles, revisions, designs, decisions, board: _ } = after
+    State { users, projects, roles, marks, revisions, designs, decisions, board: _ } = after
 
     // Work is credited by name, so a name has to mean the same person for good.
     users_stay = users.all_changes(before.users, (_, _, user) => user is not none)
@@ -308,6 +316,18 @@ pub State is saved_state.Stored {
     kept_may_revise =
       tx.keeps_rule("only a project's engineers, or the administrator, revise it", may_revise)
     proved require kept_may_revise
+
+    marks_rise = marks.all_changes(before.marks, ((id, name), was, mark) => {
+      now = mark else return false
+      name == tx.user_id
+        and before.roles.get((id, name)) == :installer
+        and now.through > (was?.through else 0)
+        and before.board.notices.has((id, now.through))
+        and now.at == tx.now
+    })
+
+    kept_marks = tx.keeps_rule("a mark only rises, to a notice, by its own installer", marks_rise)
+    proved require kept_marks
 
     if not tx.skips_proof {
       proved require if before.is_sound() { after.is_sound() }

@@ -46,8 +46,9 @@ fn approve(edit state: State, room: Name, by: Str) {
 }
 
 // Returns the name of the first rule that this edit breaks, or "".
-fn broken_by(user: Str, make_edit: fn(edit State)) -> Text {
-  before = start()
+fn broken_by(user: Str, make_edit: fn(edit State)) -> Text { broken_from(start(), user, make_edit) }
+
+fn broken_from(before: State, user: Str, make_edit: fn(edit State)) -> Text {
   role = if user == "Administrator" { administrator_role } else { 0 }
   var after = copy before, tx = saved_state.fake_tx(user, Moment.epoch(), role)
   make_edit(edit after)
@@ -230,5 +231,34 @@ test "only the administrator adds a project" {
       state.revisions.insert(("q", 0), Revision { by: user, at: Moment.epoch() })
       state.designs.insert(("q", 0), Design { tolerance: 1 })
     }) == expected
+  }
+}
+
+test "a mark is only raised, to a notice that exists, by the installer whose it is" {
+  var before = start()
+  for number in 1..=3 {
+    if number == 2 {
+      approve(edit before, "bedroom", "rita")
+    } else {
+      withdraw_bedroom(edit before, "rita")
+    }
+  }
+
+  before.announce("p", before.decision_count("p"), flat())
+  before.roles.insert(("p", "ivy"), :installer)
+  before.marks.insert(("p", "ian"), Mark { through: 2, at: Moment.epoch() })
+  fair = Mark { through: 3, at: Moment.epoch() }
+  expect broken_from(before, "ian", state => state.marks.put(("p", "ian"), fair)) == ""
+
+  rule = "a mark only rises, to a notice, by its own installer"
+  expect broken_from(before, "ian", state => state.marks.remove(("p", "ian"))) == rule
+  for (user, name, mark) in [
+    ("ivy", "ian", fair),
+    ("ann", "ann", fair),
+    ("ian", "ian", Mark { ..fair, through: 1 }),
+    ("ian", "ian", Mark { ..fair, through: 4 }),
+    ("ian", "ian", Mark { ..fair, at: Moment.epoch() - 1h }),
+  ] {
+    expect broken_from(before, user, state => state.marks.put(("p", name), mark)) == rule
   }
 }
