@@ -2,7 +2,8 @@
 // hold, and README.md says what checks each.
 //
 // - design, balance, pieces, coverage, changes, inputs and review are the rules, as pure functions.
-// - state has the stored data, and what every change to it has to keep true. board has its notices.
+// - state has the stored data, and what every change to it has to keep true. board has its notices,
+//   and backlog posts those of projects that are older than notices.
 // - access says who may do what, and users, projects, revisions, decisions, status, notices and
 //   acknowledgements are the routes.
 // - privacy proves that no GET gives a project away to an outsider, or its drafts to an installer.
@@ -15,6 +16,7 @@ import server/http
 import server/saved_state
 import server/saved_state_disk
 import ./acknowledgements
+import ./backlog
 import ./decisions
 import ./notices
 import ./privacy
@@ -52,6 +54,7 @@ fn main() {
   // Check the settings first, since opening the data may upgrade it, and that can't be undone.
   http_config.validate(host)
   with saved_state.Store = saved_state_disk.open(database) {
+    backlog.clear()
     cores.each(config.core_count(port), _ => {
       http.serve(
         host,
