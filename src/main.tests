@@ -7,7 +7,7 @@ import server/scenarios { Reply, TestClient, anonymous, as_user, kill, start, wa
 import server/two_worlds
 import ./design { Airflows, Design, Flow, Name, Nodes, Room }
 import ./edits { Building, Edit, Pick, edited, picked }
-import ./model { Model }
+import ./model { Model, Site }
 import ./review { Approval }
 import ./samples { airflow, bottom_up, flat, flat_with_flow, room, small_flat }
 import ./balance
@@ -744,6 +744,34 @@ test "an installer can't tell that unapproved work was saved or rejected" {
   })
 }
 
+// The same approvals go in both worlds, but for other causes, in another order, and after another
+// number of decisions.
+test "an installer can't tell why approvals went, or what the drafts were" {
+  set_time_limit(5m)
+  two_worlds.run(with_server, worlds => {
+    team = team_with_small_flat()
+    _ = worlds.secretly_either(
+      owner: team.engineer,
+      outsiders: [team.installer],
+      () => {
+        expect team.submit(small_flat(40), 1).status() == 201
+        team.submit(small_flat(45), 2)
+      },
+      () => {
+        expect team.submit(edited(small_flat(30, "vault"), [:reverse_order]), 1).status() == 201
+        team.reject("room:vault", 2)
+      },
+    )
+
+    expect headlines(team.notices()) == all_stopped
+    for through in [1, 4, 9] { _ = team.acknowledge(team.installer, through) }
+    worlds.also_get([
+      "{team.path}/notices?unread=true&limit=1",
+      "{team.path}/changes?piece=room:vault",
+    ])
+  })
+}
+
 // Made-up writes seldom name the right revision and piece together, so these do.
 fn try_every_write(team: Team, person: TestClient) {
   stranger = Team { ..team, engineer: person, reviewer: person }
@@ -780,9 +808,11 @@ type Action = revise(Edit) | approve(Pick) | approve_each | reject(Pick) | crash
 type Actions = List<Action> where it.size <= 12
 
 // `designs` has each revision that the server should have kept.
-data Expected { model: Model, designs: List<Design> }
+data Expected { model: Model, designs: List<Design>, site: Site = Site {} }
 
 fn Expected.revision(self) -> Int { @designs.size - 1 }
+
+fn Expected.observe(edit self, was: Model) { @site.observe(was, @model, @revision()) }
 
 fn decoded<T: json.Json + Owned>(reply: Reply, path: Str) -> T {
   json.try_decode<T>(reply.json_at(path)) else panic("the reply has the wrong shape")
@@ -805,6 +835,7 @@ fn Team.expect_revision(self, edit expected: Expected, next: Design) {
   if next != was.design {
     expected.model.revise(next)
     expected.designs.push(next)
+    expected.observe(was)
   }
 
   expect reply.int_at("revision") == expected.revision()
@@ -816,8 +847,10 @@ fn Team.expect_revision(self, edit expected: Expected, next: Design) {
 
 fn Team.expect_answer(self, edit expected: Expected, piece: Str) {
   reply = @approve(piece, expected.revision())
+  was = copy expected.model
   match expected.model.approve(piece) {
     :approved => {
+      expected.observe(was)
       expect reply.status() == 201 and reply.text_at("piece") == piece
     }
     :no_such_piece => {
@@ -882,6 +915,29 @@ fn Team.expect_history(self, expected: Expected) {
   expect standing.keys().sorted() == expected.model.standing()
 }
 
+fn Team.expect_changes(self, expected: Expected) {
+  for piece in Set.of(expected.model.pieces() + expected.site.newest_approval.keys()) {
+    reply = @changes(piece)
+    if expected.site.changes(expected.model, piece) is some((approved_on, changes)) {
+      expect reply.int_at("approved_on") == approved_on
+      expect reply.int_at("revision") == expected.revision()
+      expect reply.json_at("changes") == changes
+    } else {
+      expect reply.text_at("error") == "never_approved"
+    }
+  }
+}
+
+fn Team.expect_notices(self, site: Site) {
+  page = @notices()
+  expect headlines(page) == site.told.map(told => told.headline)
+  for at, told in site.told {
+    expect page.json_at("items.{at}.nodes") == told.nodes
+    expect page.json_at("items.{at}.airflows") == told.airflows
+    if told.changes is some(changes) { expect page.json_at("items.{at}.changes") == changes }
+  }
+}
+
 test "the whole server agrees with the slow model" (building: Building, actions: Actions) {
   set_time_limit(5m)
   with_server(() => {
@@ -901,7 +957,9 @@ test "the whole server agrees with the slow model" (building: Building, actions:
           piece = picked(pieces + ["room:attic"], at)
           expect team.reject(piece, expected.revision()).status()
             == if pieces.has(piece) { 201 } else { 404 }
+          was = copy expected.model
           expected.model.reject(piece)
+          expected.observe(was)
         }
         :crash => {
           kill()
@@ -914,6 +972,16 @@ test "the whole server agrees with the slow model" (building: Building, actions:
     }
 
     team.expect_history(expected)
+    team.expect_changes(expected)
+
+    // Approving all that can be gives the stopped pieces their `resume` or `removed`.
+    for _ in 0..3 {
+      for piece in expected.model.pieces() {
+        if not expected.model.approved.has(piece) { team.expect_answer(edit expected, piece) }
+      }
+    }
+
+    team.expect_notices(expected.site)
   })
 }
 
@@ -925,8 +993,12 @@ fn set_up_customer(name: Str) -> Customer {
   _ = team.submit(design, 0)
   _ = team.approve("room:study", 1)
   _ = team.approve("room:bedroom", 1)
-  _ = team.reject("room:bedroom", 1)
-  _ = team.changes("room:bedroom")
+  _ = team.approve("branch:east", 1)
+  design.nodes["bedroom"] = :room(Room { note: "{name}'s bedroom" })
+  _ = team.submit(design, 1)
+  _ = team.approve("room:bedroom", 2)
+  _ = team.reject("room:bedroom", 2)
+  _ = team.changes("branch:east")
   _ = team.acknowledge(team.installer, 1)
 
   leaver = new_member(team.path, "{name}-leaver", "engineer")

@@ -173,3 +173,95 @@ pub fn Model.reject(edit self, rejected: Str) {
 }
 
 pub fn Model.standing(self) -> List<Text> { @approved.keys().sorted() }
+
+// Each input's JSON, by the name that a list of changes gives it.
+pub type Side = Map<Text, Text>
+
+fn Model.side(self, nodes: [Name]) -> Side {
+  var side = Side()
+  side["tolerance"] = json.encode(@design.tolerance)
+  for node in nodes { side["node:{node}"] = json.encode(@design.nodes[node]) }
+  for name, airflow in @design.airflows {
+    if nodes.has(airflow.from) or nodes.has(airflow.to) {
+      side["airflow:{name}"] = json.encode(airflow)
+    }
+  }
+
+  side
+}
+
+fn Model.own_side(self, piece: Str) -> Side {
+  @side(@design.nodes.keys().filter(node => @owner(node) == piece))
+}
+
+fn changes_between(before: Side, after: Side) -> Text {
+  names = Set.of(before.keys() + after.keys()).keys().sorted()
+  changes = names.filter(name => before.get(name) != after.get(name)).map(name => {
+    `{"input":`
+      + json.quote(name)
+      + `,"before":`
+      + (before.get(name) else "null")
+      + `,"after":`
+      + (after.get(name) else "null")
+      + "}"
+  })
+
+  "[{changes.join(",")}]"
+}
+
+fn object_of(side: Side, prefix: Str) -> Text {
+  names = side.keys().sorted().filter(name => name.starts_with(prefix))
+  "\{" + names.map(name => "{json.quote(name.trim_prefix(prefix))}:{side[name]}").join(",") + "}"
+}
+
+// A notice's number, kind, piece and `approved_on`, and then its JSON.
+pub data Told { headline: Text, nodes: Text, airflows: Text, changes: Text? }
+
+// What the site has been told. This never looks at a decision: it compares the approvals before and
+// after each request.
+pub data Site {
+  told: List<Told> = [],
+  latest_kind: Map<Text, Text> = Map(),
+  newest_approval: Map<Text, (Int, Model)> = Map(),
+}
+
+pub fn Site.observe(edit self, was: Model, now: Model, revision: Int) {
+  for piece in was.standing() {
+    if piece != "system" and not now.approved.has(piece) { @tell("stop", piece, none) }
+  }
+
+  for piece in now.standing().filter(each => not was.approved.has(each)) {
+    previous = copy @newest_approval.get(piece)
+    @newest_approval[piece] = (revision, Model { design: now.design })
+    if piece == "system" {
+      for other in @latest_kind.keys().sorted() {
+        if @latest_kind[other] == "stop" and not now.pieces().has(other) {
+          @tell("removed", other, none)
+        }
+      }
+    } else if previous is some((_, before)) {
+      @tell("resume", piece, changes_between(before.own_side(piece), now.own_side(piece)))
+    }
+  }
+}
+
+fn Site.tell(edit self, kind: Str, piece: Str, changes: Text?) {
+  (revision, model) = @newest_approval[piece]
+  side = model.own_side(piece)
+  @latest_kind[piece] = kind
+  @told.push(Told {
+    headline: "{@told.size + 1} {kind} {piece} {revision}",
+    nodes: object_of(side, "node:"),
+    airflows: object_of(side, "airflow:"),
+    changes,
+  })
+}
+
+// Returns the revision that the piece was last approved on, and the JSON of its changes since.
+pub fn Site.changes(self, now: Model, piece: Str) -> (Int, Text)? {
+  (revision, was) = try @newest_approval.get(piece)
+  (
+    revision,
+    changes_between(was.side(was.covered_nodes(piece)), now.side(now.covered_nodes(piece))),
+  )
+}

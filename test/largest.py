@@ -40,7 +40,7 @@ def call(token, method, path, status, body=None):
     except urllib.error.HTTPError as refusal:
         response = refusal
     text = response.read()
-    route = f"{method} {'/'.join(path.split('/')[3:4])}"
+    route = f"{method} {'/'.join(path.split('?')[0].split('/')[3:4])}"
     slowest[route] = max(slowest.get(route, 0), time.monotonic() - began)
     assert response.status == status, (method, path, response.status, text[:300])
     return json.loads(text) if text else None
@@ -72,6 +72,33 @@ def add_member(project, role):
     token = call(ADMIN, "POST", "/users", 201, {"name": role})["token"]
     call(ADMIN, "PUT", f"{project}/members/{role}", 204, {"role": role})
     return token
+
+
+def notices_after(token, project, through):
+    """Returns the pages of notices that come after this one."""
+    if through:
+        call(token, "POST", f"{project}/acknowledgements", 200, {"through": through})
+    pages, cursor = [], ""
+    while cursor is not None:
+        page = call(token, "GET", f"{project}/notices?unread=true&limit=200&from={cursor}", 200)
+        pages.append(page["items"])
+        cursor = page["next"]
+    return pages
+
+
+def one_branch(label):
+    """The largest piece: a ring of 5,000 junctions, with every name its own."""
+    tees = [name(label, i) for i in range(2 * ROOMS)]
+    return {
+        "nodes": {tee: {"kind": "junction", "branch": "ring", "note": NOTE} for tee in tees},
+        "airflows": {
+            name(f"{label}-{side}", i): {
+                "kind": "supply", "from": tees[i - 1], "to": tee, "flow": 1, "note": NOTE
+            }
+            for i, tee in enumerate(tees)
+            for side in "ab"
+        },
+    }
 
 
 def main(count):
@@ -122,6 +149,23 @@ def main(count):
         # Joining the corridor's ends puts every branch on one circle.
         design["airflows"][name("duct", 0)]["from"] = name("tee", ROOMS - 1)
         assert len(submit(design, 3, 422)["faults"]) >= ROOMS
+
+        stops = sum(notices_after(installer, project, 0), [])
+        assert [(n["number"], n["kind"]) for n in stops] == [(i + 1, "stop") for i in range(2 * count)]
+
+        # Replacing every input of the largest piece gives the longest list of changes.
+        submit(one_branch("old"), 3, 201)
+        approve("branch:ring", 4, 201)
+        submit(one_branch("new"), 4, 201)
+        changes = call(reviewer, "GET", f"{project}/changes?piece=branch:ring", 200)["changes"]
+        assert len(changes) == 12 * ROOMS
+        approve("branch:ring", 5, 201)
+        [stop], [resume] = notices_after(installer, project, 2 * count)
+        assert stop["airflows"] == one_branch("old")["airflows"] and resume["changes"] == changes
+
+        approve("system", 5, 201)
+        [mark] = call(reviewer, "GET", f"{project}/acknowledgements", 200)["items"]
+        assert (mark["through"], mark["unread"]) == (2 * count, 2 + 2 * count)
 
         server.terminate()
         assert server.wait(20) == 0
