@@ -12,16 +12,21 @@ pub fn clear() {
   }
 }
 
-fn is_behind(state: State, id: Str) -> Bool {
-  state.projects.read(id, project => state.board.followed(id) < project.decision_count) == true
+fn is_behind(state: State, id: Str) -> Bool { state.board.followed(id) < decision_count(state, id) }
+
+fn decision_count(state: State, id: Str) -> Int {
+  state.projects.read(id, project => project.decision_count) else panic("no project is removed")
 }
 
 // A batch keeps to one revision. It only goes past `size` decisions to finish a request.
 fn post_batch(edit state: State, id: Str, size: Int) {
-  done = state.board.followed(id)
+  require is_behind(state, id)
+
+  (done, count) = (state.board.followed(id), decision_count(state, id))
   revision = (state.decisions.get((id, done + 1)) else panic("the history has no gaps")).revision
   var last = done + 1
-  while state.decisions.get((id, last + 1)) is some(next)
+  while last < count
+      and state.decisions.get((id, last + 1)) is some(next)
       and next.revision == revision
       and (last - done < size or next.verdict is :withdrawn) {
     last += 1

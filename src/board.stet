@@ -43,21 +43,75 @@ pub fn Board.posted(self, id: Str) -> Size { @progress.get(id)?.posted else 0 }
 // Posts the notices for a project's next decisions. They have to be those of whole requests, and
 // all be on the revision whose design this is.
 pub fn Board.follow(edit self, id: Str, decisions: [Decision], design: Design) {
-  for decision in in_notice_order(decisions) { @follow_one(id, decision, design) }
+  claim @followed(id) == (old self).followed(id) + decisions.size and @adds_to(old self, id)
+
+  for decision in in_notice_order(decisions) {
+    invariant @followed(id) == (old self).followed(id) and @adds_to(old self, id)
+
+    @follow_one(id, decision, design)
+  }
+
   @progress.put(id, Progress { followed: @followed(id) + decisions.size, posted: @posted(id) })
+}
+
+// All that was posted is still there, and no other project has moved on.
+pub spec fn Board.adds_to(self, was: Board, id: Str) -> Bool {
+  (every other: Text {
+    other == id or @progress.row(other) == was.progress.row(other)
+  })
+    and (every key: (Text, Int) {
+      was.notices.row(key) is none or @notices.row(key) == was.notices.row(key)
+    })
+    and (every key: (Text, Text, Int) {
+      was.approved_inputs.row(key) is none
+        or identical(@approved_inputs.row(key), was.approved_inputs.row(key))
+    })
 }
 
 // A request's withdrawals are stored with their cause first, so they're sorted to hide it. On one
 // revision, those of two requests always have a rejection between them.
 fn in_notice_order(decisions: [Decision]) -> List<Decision> {
-  decisions.chunks_by(each => each.verdict).flat_map(run => {
-    if run[0].verdict is :withdrawn { run.sorted_by(each => "{each.piece}") } else { copy run }
-  })
+  claim is_permutation(result, decisions)
+
+  var ordered = copy decisions, start = 0
+  for end in 0..=decisions.size {
+    if decisions.get(end)?.verdict == :withdrawn { continue }
+    ordered[start..end].sort_by(each => "{each.piece}")
+    start = end + 1
+  }
+
+  ordered
 }
 
 fn Board.follow_one(edit self, id: Str, decision: Decision, design: Design) {
+  claim @followed(id) == (old self).followed(id) and @adds_to(old self, id)
+
+  spec key = (id, "{decision.piece}")
+  claim every other: (Text, Text) {
+    @approved_on.row(other)
+      == if other == key and decision.verdict is :approved {
+        some(decision.revision)
+      } else {
+        (old @approved_on).row(other)
+      }
+  }
+
+  // Nothing is kept for installers to read but the own inputs of a piece that's being approved.
+  claim every other: (Text, Text, Int) {
+    if (old @approved_inputs).row(other) is none and @approved_inputs.row(other) is some(kept) {
+      decision.verdict is :approved
+        and other == (id, key.1, decision.revision)
+        and inputs.are_own(kept, design, decision.piece)
+    }
+  }
+
   Decision { piece, verdict, revision, .. } = decision
-  for notice in @due(id, decision) { @post(id, notice) }
+  for notice in @due(id, decision) {
+    invariant @followed(id) == (old self).followed(id) and @adds_to(old self, id)
+
+    @post(id, notice)
+  }
+
   if verdict is not :approved { return }
 
   @approved_on.put((id, "{piece}"), revision)
@@ -68,6 +122,22 @@ fn Board.follow_one(edit self, id: Str, decision: Decision, design: Design) {
 
 // Returns the notices that the next decision calls for.
 fn Board.due(self, id: Str, decision: Decision) -> List<Notice> {
+  spec newest = @approved_on.row((id, "{decision.piece}"))
+  claim every notice in result { notice.at == decision.at }
+  claim match (decision.verdict, decision.piece) {
+    (:rejected, _) | (:withdrawn, :system) => result.is_empty()
+    (:approved, :system) => every notice in result { notice.kind is :removed }
+    (:withdrawn, piece) =>
+      result is [only] and only.kind is :stop and only.piece == piece and newest == only.approved_on
+    (:approved, piece) => match newest {
+      none => result.is_empty()
+      some(previous) => result is [only]
+        and only.kind == :resume(previous)
+        and only.piece == piece
+        and only.approved_on == decision.revision
+    }
+  }
+
   Decision { piece, verdict, revision, at, .. } = decision
   match (verdict, piece) {
     (:rejected, _) | (:withdrawn, :system) => []

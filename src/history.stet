@@ -57,6 +57,9 @@ pub fn State.record_withdrawals(
 // Posts the notices that are due for the project's decisions up to number `last`, which ends a
 // request. `design` is that of the revision that they're on.
 pub fn State.announce(edit self, id: Str, last: Int, design: Design) {
+  require @board.followed(id) <= last
+  claim @board.followed(id) == last and @board.adds_to(old @board, id)
+
   done = @board.followed(id)
   var decisions = List<Decision>()
   for number in done..last {

@@ -92,22 +92,26 @@ pub Change is Json { writes_null = true }
 
 // Returns each input that isn't the same on both sides, in the order of its text.
 pub fn differences(before: Design, after: Design) -> List<Change> {
-  claim every change in result {
-    change.before == value_of(before, change.input)
-      and change.after == value_of(after, change.input)
-      and change.before != change.after
-  }
-
-  claim every input: Input {
-    if value_of(before, input) != value_of(after, input) {
-      any change in result { change.input == input }
-    }
-  }
+  claim are_differences(result, before, after)
 
   in_either(before, after).filter_map(input => {
     change = Change { input, before: value_of(before, input), after: value_of(after, input) }
     if change.before != change.after { change } else { none }
   })
+}
+
+// The list has every difference, with its true values, and nothing else.
+pub spec fn are_differences(changes: [Change], before: Design, after: Design) -> Bool {
+  (every change in changes {
+    change.before == value_of(before, change.input)
+      and change.after == value_of(after, change.input)
+      and change.before != change.after
+  })
+    and (every input: Input {
+      if value_of(before, input) != value_of(after, input) {
+        any change in changes { change.input == input }
+      }
+    })
 }
 
 fn in_either(one: Design, other: Design) -> List<Input> {

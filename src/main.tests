@@ -630,6 +630,19 @@ test "acknowledging between pages of unread notices neither skips nor repeats on
   })
 }
 
+test "notices can be read one at a time, and a cursor that makes no sense gets the first page" {
+  with_server(() => {
+    team = team_with_small_flat()
+    _ = team.submit(small_flat(40), 1)
+    var from: Text = each("", "junk", "-1", "9223372036854775807")
+    for at, headline in all_stopped {
+      page = team.installer.get("{team.path}/notices?limit=1&from={from}")
+      expect headlines(page) == [headline] and (page.json_at("next") == "null") == (at == 2)
+      if at < 2 { from = page.text_at("next") }
+    }
+  })
+}
+
 test "when acknowledgements race, the highest is kept" {
   with_server(() => {
     team = team_with_small_flat()

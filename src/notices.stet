@@ -4,7 +4,7 @@ import server/http { Request, SignedIn }
 import server/verbs { Verbs }
 import ./access { Person }
 import ./board { ApprovedInputs, Notice, Notices }
-import ./design { Airflows, Design, Nodes }
+import ./design { Airflows, Design, Name, Nodes }
 import ./inputs { Change }
 import ./paging { Page, PageSize }
 import ./pieces { Piece }
@@ -31,28 +31,83 @@ fn list(caller: SignedIn<Text>, request: Request, id: Str, query: NoticeQuery) -
 }
 
 pub fn entries(state: State, person: Person, id: Str, query: NoticeQuery) -> Page<Entry> {
+  claim if succeeds {
+    every item in result.items {
+      state.board.notices.row((id, item.number)) is some(notice)
+        and item.shows(notice, state.board.approved_inputs, id)
+    }
+  }
+
   _ = access.project(state, person, id, :read_approved)
-  skipped = if query.unread { state.read_through(id, person.name) } else { 0 }
-  page_of(state.board.notices, state.board.approved_inputs, id, skipped, query)
+  mark = if query.unread { state.read_through(id, person.name) } else { 0 }
+
+  // As in the other lists, a cursor that makes no sense asks for the first page.
+  cursor = if query.from.to_int() is some(last) and state.board.notices.has((id, last)) {
+    last
+  } else {
+    0
+  }
+
+  page_of(state.board.notices, state.board.approved_inputs, id, max(mark, cursor), query.limit)
 }
 
-// This is given just these tables, so that a proof knows that its result depends on nothing else.
+// The entry has what the notice says, and the inputs that were kept for the approvals that it
+// names.
+spec fn Entry.shows(self, notice: Notice, approved: ApprovedInputs, id: Str) -> Bool {
+  (@piece, @at, @approved_on) == (notice.piece, notice.at, notice.approved_on)
+    and approved.row((id, "{notice.piece}", notice.approved_on)) is some(own)
+    and (every name: Name {
+      @nodes.get(name) == own.nodes.get(name) and @airflows.get(name) == own.airflows.get(name)
+    })
+    and match notice.kind {
+      :stop => @kind == "stop" and @changes is none
+      :removed => @kind == "removed" and @changes is none
+      :resume(previous) => @kind == "resume"
+        and @changes is some(changes)
+        and approved.row((id, "{notice.piece}", previous)) is some(earlier)
+        and inputs.are_differences(changes, earlier, own)
+    }
+}
+
+// A page ends early once it has this many nodes, airflows and changes.
+const full_page = 5_000
+
+// This is given just these tables, so that no page can depend on unapproved work. Its `next` is the
+// number of its last notice.
 fn page_of(
   notices: Notices,
   approved: ApprovedInputs,
   id: Str,
   skipped: Int,
-  query: NoticeQuery,
+  limit: PageSize,
 ) -> Page<Entry> {
-  wanted = notices.all().under(id).after((id, skipped))
-  page = wanted.page(query.from, query.limit, ((_, number), notice) => {
-    some(entry(approved, id, number, notice))
-  })
+  claim every at, item in result.items {
+    item.number == skipped + at + 1
+      and notices.row((id, item.number)) is some(notice)
+      and item.shows(notice, approved, id)
+  }
 
-  Page { items: page.items, next: page.next }
+  var items = List<Entry>(), last = skipped, size = 0
+  loop {
+    invariant last == skipped + items.size
+    invariant every at, item in items {
+      item.number == skipped + at + 1
+        and notices.row((id, item.number)) is some(stored)
+        and item.shows(stored, approved, id)
+    }
+
+    notice = notices.get((id, last + 1)) else return Page { items, next: none }
+    if items.size == limit or size >= full_page { return Page { items, next: "{last}" } }
+    last += 1
+    item = entry(approved, id, last, notice)
+    size += item.nodes.size + item.airflows.size + (item.changes?.size else 0)
+    items.push(item)
+  }
 }
 
 fn entry(approved: ApprovedInputs, id: Str, number: Int, notice: Notice) -> Entry {
+  claim result.number == number and result.shows(notice, approved, id)
+
   Notice { piece, at, approved_on, .. } = notice
   own = inputs_in(approved, id, piece, approved_on)
   kind = match notice.kind {

@@ -317,6 +317,23 @@ pub State is saved_state.Stored {
       tx.keeps_rule("only a project's engineers, or the administrator, revise it", may_revise)
     proved require kept_may_revise
 
+    notices_stay = after.board.notices.all_old_rows(before.board.notices, _ => false)
+      and after.board.approved_inputs.all_old_rows(before.board.approved_inputs, _ => false)
+    kept_notices = tx.keeps_rule("a notice is never changed or removed", notices_stay)
+    proved require kept_notices
+
+    announced = projects.all_changes(before.projects, (id, _, _) => {
+      after.decision_count(id) == before.decision_count(id)
+        or after.decision_count(id) == after.board.followed(id)
+    })
+      and after.board.progress.all_changes(before.board.progress, (id, _, _) => {
+        before.board.followed(id) <= after.board.followed(id) <= after.decision_count(id)
+      })
+
+    kept_announced =
+      tx.keeps_rule("each decision gets its notices at once, and only once", announced)
+    proved require kept_announced
+
     marks_rise = marks.all_changes(before.marks, ((id, name), was, mark) => {
       now = mark else return false
       name == tx.user_id

@@ -43,7 +43,10 @@ fn take_approval(edit state: State, room: Name) {
 fn approve(edit state: State, room: Name, by: Str) {
   add_approval(edit state, room, by)
   store(edit state, decision(:approved, room, by))
+  announce(edit state)
 }
+
+fn announce(edit state: State) { state.announce("p", state.decision_count("p"), flat()) }
 
 // Returns the name of the first rule that this edit breaks, or "".
 fn broken_by(user: Str, make_edit: fn(edit State)) -> Text { broken_from(start(), user, make_edit) }
@@ -83,6 +86,7 @@ fn revise(edit state: State, next: Design, by: Str) {
   state.revisions.insert(("p", 2), Revision { by, at: Moment.epoch() })
   state.designs.insert(("p", 2), next)
   state.projects.put("p", project)
+  announce(edit state)
 }
 
 test "a revision is credited to whoever saves it" {
@@ -122,7 +126,11 @@ test "reviewers decide, and engineers revise" {
   rule = "only a project's reviewers approve or reject"
   other = each("ian", "outsider", "Administrator")
   expect broken_by(other, state => approve(edit state, "study", other)) == rule
-  expect broken_by("rita", state => store(edit state, decision(:rejected))) == ""
+  expect broken_by("rita", state => {
+    store(edit state, decision(:rejected))
+    announce(edit state)
+  }) == ""
+
   for user in [other, "ann"] {
     expect broken_by(user, state => store(edit state, decision(:rejected, by: user))) == rule
   }
@@ -192,6 +200,7 @@ test "the history has no repeats and no gaps" {
 fn withdraw_bedroom(edit state: State, by: Str) {
   take_approval(edit state, "bedroom")
   store(edit state, decision(:withdrawn, "bedroom", by))
+  announce(edit state)
 }
 
 test "a withdrawal needs a cause, and a rejection needs a reviewer" {
@@ -244,7 +253,6 @@ test "a mark is only raised, to a notice that exists, by the installer whose it 
     }
   }
 
-  before.announce("p", before.decision_count("p"), flat())
   before.roles.insert(("p", "ivy"), :installer)
   before.marks.insert(("p", "ian"), Mark { through: 2, at: Moment.epoch() })
   fair = Mark { through: 3, at: Moment.epoch() }
@@ -261,4 +269,24 @@ test "a mark is only raised, to a notice that exists, by the installer whose it 
   ] {
     expect broken_from(before, user, state => state.marks.put(("p", name), mark)) == rule
   }
+}
+
+test "no notice is lost, left out or made up" {
+  var stopped = start()
+  withdraw_bedroom(edit stopped, "rita")
+  expect broken_from(stopped, "rita", state => state.board = Board())
+    == "a notice is never changed or removed"
+
+  rule = "each decision gets its notices at once, and only once"
+  expect broken_by("rita", state => {
+    take_approval(edit state, "bedroom")
+    for verdict in [Verdict.rejected, :withdrawn] {
+      store(edit state, decision(verdict, "bedroom"))
+    }
+  }) == rule
+
+  expect broken_by(
+    "rita",
+    state => state.board.follow("p", [decision(:withdrawn, "bedroom")], flat()),
+  ) == rule
 }
