@@ -1,7 +1,8 @@
 # Notes
 
 ## Open questions
-None.
+- **Is a `through` too large for 64 bits "a whole number that no notice has"?** Here it gets 400, as
+  any such number in a request does, and not 404 `no_such_notice`.
 
 ## Rules that must always hold
 1. Nothing is approved unless air in matches air out, within the project's tolerance, at every

@@ -2,7 +2,8 @@
 
 An HTTP service for reviewing ventilation duct designs. Engineers submit a design, reviewers approve
 it from the rooms up, and installers read what's approved. Nothing is approved unless its air
-balances, and a change withdraws the approvals that depended on it.
+balances, and a change withdraws the approvals that depended on it. Reviewers can ask what changed,
+and installers get notices of when to stop and when to resume.
 
 ## Running it
 
@@ -43,6 +44,10 @@ It listens on `HOST`:`PORT` (127.0.0.1:8080), and keeps its data in the folder `
 The bedroom is approved, and the bathroom gets 409:
 
     {"error":"unbalanced","message":"air in doesn't match air out","tolerance":0.50,"imbalances":[{"node":"bathroom","air_in":30.00,"air_out":25.00,"difference":5.00}]}
+
+The first start on data from before there were notices works them out from each project's history,
+before it prints "ready", and needs room on the disk to save them. An older build refuses the data
+after that, so take a copy first if you may have to go back.
 
 ## Designs
 
@@ -86,6 +91,10 @@ Each needs `Authorization: Bearer TOKEN`, apart from `GET /healthz`. Here `…` 
 | `GET …/pieces` | engineer, reviewer | Each piece's approval and what it builds on, and all imbalances |
 | `GET …/revisions`, `…/revisions/:number` | engineer, reviewer | Who saved each and when, or one whole design |
 | `GET …/decisions` | engineer, reviewer | Every approval, rejection and withdrawal, oldest first |
+| `GET …/changes?piece=PIECE` | engineer, reviewer | `{piece, approved_on, revision, changes}`, or 404 `never_approved` |
+| `GET …/acknowledgements` | engineer, reviewer | Each present installer's `{name, through, at, unread}`, by name |
+| `POST …/acknowledgements` | installer | `{through}`, a notice's number, or it gets 404 `no_such_notice`. It raises their mark, and never lowers it. The reply has the mark |
+| `GET …/notices` | any member | The notices, oldest first. With `?unread=true`, just those after the caller's mark |
 | `GET /projects`, `GET …` | any member | Their projects, or one with its tolerance and members. All but installers get its latest `revision` |
 | `GET …/approved` | any member | The standing approvals, with their nodes and airflows |
 
@@ -95,6 +104,35 @@ A write may have an `idempotency-key` header, which makes it safe to retry.
 An approval is refused with the first of these that applies: 403 `wrong_role`, 403 `own_work`,
 409 `outdated_revision`, 404 `no_such_piece`, 409 `already_approved`, 409 `unbalanced` and
 409 `waiting_for_approvals`. A design whose parts don't fit together gets 422, with its `faults`.
+
+## Changes and notices
+
+`…/changes` compares the revision that a piece was last approved on with the latest. Each side has the
+tolerance, the nodes that the piece covers there, and their airflows. A change is
+`{input, before, after}`, sorted by `input`, which is `airflow:NAME`, `node:NAME` or `tolerance`. The
+values are whole, or null where that side lacks the input.
+
+Rooms and branches get notices, numbered from 1 in each project. One request's are sorted by `piece`.
+
+| `kind` | When |
+|-|-|
+| `stop` | The piece's approval is withdrawn, for any cause |
+| `resume` | A piece that was approved before is approved again |
+| `removed` | The system is approved without a piece whose latest notice is `stop` |
+
+A notice is `{number, kind, piece, at, approved_on, nodes, airflows}`, with the piece's own nodes and
+airflows as they were in its newest approval at that time. A `resume` also has the `changes` to those
+and to the tolerance since the approval before. A page ends early once it has 5,000 nodes, airflows
+and changes, so go by `next`.
+
+## Limits
+
+- The tolerance is for each node, so differences within it can add up. At 0.5, twenty junctions in a
+  row can deliver 10 L/s from an intake of 0.
+- There's no quota. One engineer can fill the disk, and then every project's writes get 507.
+- Timing can show an installer roughly how large a draft is.
+- A duct's kind is trusted where supply and extract meet, and a wrong one there can leave rooms out
+  of what a branch covers. So a heat recovery unit is best drawn as two fans.
 
 ## What's proved, and what isn't
 
@@ -113,6 +151,9 @@ An approval is refused with the first of these that applies: 403 `wrong_role`, 4
   withdrawn with it. With no `built_on`, the piece itself was changed or rejected.
 - Revisions and decisions are numbered without gaps, and say who really made them and when. Once
   stored, they're never changed or removed.
+- A notice, and the inputs that it shows, are never changed or removed. A write that stores decisions
+  also works out their notices, and the count of those worked out never falls or passes the history.
+- A mark only rises, to the number of a notice, and only by the installer whose it is.
 
 These are about what each write does to the stored data. They don't say that a request is accepted,
 that what's saved is what was sent, or that the reply is true. Those are tested, against a slow model.
@@ -123,13 +164,24 @@ that what's saved is what was sent, or that the reply is true. Those are tested,
   out, and no other, with its true figures. `waiting_for` has just the unapproved pieces that it
   builds on directly.
 - The installers' view has the nodes of the approved pieces, their airflows, and no others.
-- The check for reading, revising or deciding passes the roles that are listed above, and no others.
+- The check for reading, revising, deciding or acknowledging passes the roles that are listed above,
+  and no others.
+- A list of changes has every difference between its two sides, with true values, and nothing else.
+  Each side has just the inputs that are described above. Choosing the two revisions, the list's
+  order, and that it has no repeats, are only tested.
+- Withdrawing a room or branch calls for exactly one `stop`, and approving it again for exactly one
+  `resume`, with the decision's time. A first approval calls for none, and the system's only for
+  `removed`. Which pieces are removed, and that each notice that's called for is stored, in order and
+  under the next number, are only tested.
+- All that's kept for notices to show is a piece's own inputs, as it's approved.
 
 **Proved of what each GET of a project returns,** refusals included:
 - An outsider is refused in the same way whatever is stored, and whether or not the project exists.
-- An installer gets the same JSON whatever the unapproved work is. It depends only on the project's
-  name, tolerance and members, the standing approvals, and the approved pieces' inputs. An approval
-  has its revision's number, which does tell how many revisions came before it.
+- Notices aside, an installer gets the same JSON whatever the unapproved work is. It depends only on
+  the project's name, tolerance and members, the standing approvals, and the approved pieces' inputs.
+  An approval has its revision's number, which does tell how many revisions came before it.
+- Each notice that's listed is one of that project's, and shows just the inputs that were kept for
+  its approvals. That their order and pages give nothing away is only tested.
 - Someone's list of projects doesn't change with the work in one where they're an installer or an
   outsider.
 
@@ -139,7 +191,8 @@ This says nothing of headers, or of the replies to writes. Those are tested, by 
 and without the hidden work, and comparing all that an installer or an outsider is sent. Nothing
 checks how long a reply takes.
 
-**Only tested:** finding a design's faults, surviving a crash or a full disk, signing in, paging, and
-the largest design. The proofs go by each airflow's kind to say what a branch builds on, and refusing
+**Only tested:** finding a design's faults, surviving a crash or a full disk, signing in, paging,
+unread notices, the list of marks, the notices of older projects, and the largest design.
+The proofs go by each airflow's kind to say what a branch builds on, and refusing
 a wrong kind is only tested. The slow model starts from a flat, an office or nothing, and adds,
 removes, converts and annotates nodes and airflows.
