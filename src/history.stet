@@ -78,7 +78,7 @@ spec fn State.has_withdrawal(self, key: (Text, Int), withdrawal: Withdrawal) -> 
 
 // What follows is for `State.rules`. It calls nothing above, so a slip there can't hide in both.
 
-fn State.decision_count(self, id: Str) -> Int {
+pub fn State.decision_count(self, id: Str) -> Int {
   @projects.read(id, project => project.decision_count) else 0
 }
 
