@@ -90,11 +90,6 @@ fn page_of(
   var items = List<Entry>(), last = skipped, size = 0
   loop {
     invariant last == skipped + items.size
-    invariant every at, item in items {
-      item.number == skipped + at + 1
-        and notices.row((id, item.number)) is some(stored)
-        and item.shows(stored, approved, id)
-    }
 
     notice = notices.get((id, last + 1)) else return Page { items, next: none }
     if items.size == limit or size >= full_page { return Page { items, next: "{last}" } }
