@@ -1,8 +1,8 @@
 # Notes
 
 ## Open questions
-- **Is a `through` too large for 64 bits "a whole number that no notice has"?** Here it gets 400, as
-  any such number in a request does, and not 404 `no_such_notice`.
+- **May someone approve a copy of a design that they worked on in another project?** The ticket for
+  copies names only the caller, but rule 4 outranks it. So here they get 403 `own_work`.
 
 ## Rules that must always hold
 1. Nothing is approved unless air in matches air out, within the project's tolerance, at every
@@ -10,7 +10,7 @@
 2. A branch is approved only while all that it serves is approved, and the system only while every
    room and branch is.
 3. Changing an input withdraws every approval that depended on it, however indirectly, and no other.
-4. Nobody approves their own work, or an outdated revision.
+4. Nobody approves their own work, even in a copy, or an outdated revision.
 5. No revision or decision is ever lost or rewritten. The history has every approval and withdrawal,
    with its true cause, and none that didn't happen.
 6. Only a project's engineers change its nodes and airflows, only the administrator sets its
@@ -23,6 +23,9 @@
    exactly one `resume`. No notice is ever lost, changed or made up.
 9. A list of changes has every difference between its two sides, with true values, and nothing else.
 10. Only an installer raises their own mark, to the number of a notice. Nothing lowers it.
+11. A copy has exactly the nodes and airflows of the revision that was named.
+12. Copying from another project changes nothing in that project, and a later revision of either
+    never changes the other's design.
 
 ## Other rules
 - A project starts at revision 0, which is empty and has nothing to approve.
@@ -30,6 +33,13 @@
   no revision. One that's `based_on` any but the latest gets 409.
 - Anyone but a project's engineer who submits a design gets 403 or 404, whatever they send, even if
   it repeats a write that was saved while they were one.
+- A copy's body is checked before the caller's role, so 400 comes first. After that, anyone but an
+  engineer gets 403 or 404, even for a repeat. Any text is a well-formed `project`.
+- A copy makes authors of its caller, and of all who were the source's authors as of the named
+  revision, through earlier copies too. Later work on the source doesn't count. A copy that makes no
+  revision adds no author, and an approval isn't withdrawn because its reviewer becomes one.
+- A copy is its new project's own work, which the roles there decide who sees. Nothing shows where it
+  came from.
 - A change of tolerance is a revision too, so it outdates the one before. It withdraws every
   approval, even if the tolerance is wider.
 - A decision has to name the project's latest revision, even if only another part has changed.
@@ -39,7 +49,8 @@
 - A transfer is an input of both its rooms, but neither room builds on the other.
 - Ducts may form a loop within a branch. Branches that would build on each other in a circle are
   refused, since none could be approved first.
-- Faults are looked for when a design is submitted. One that's already saved isn't checked again.
+- Faults are looked for when a design is submitted or copied, and at no other time. So one that was
+  saved before its fault was refused stays, but a copy of it gets 422.
 - A withdrawn approval never comes back by itself, even if the change is undone.
 - A rejection withdraws the piece's approval and those built on it. It doesn't stop a later approval.
 - An approval stands after its reviewer leaves the project or takes another role.
@@ -49,6 +60,7 @@
 - A piece that comes back after `removed`, and is approved, gets `resume`.
 - `?unread=true` goes by the caller's mark whatever their role is now. It's 0 if they never had one.
 - `…/changes` and acknowledging check the caller's role first, so 403 and 404 come before 400.
+- A number in a body that's too large for 64 bits gets 400, even a `through`.
 - A user has one role in each project, and is never deleted. To an outsider, a project gives 404.
 - The administrator can't submit or approve, but issues every token, and so has to be trusted not to
   give one person two names.
