@@ -86,6 +86,7 @@ Each needs `Authorization: Bearer TOKEN`, apart from `GET /healthz`. Here `…` 
 | `PUT`, `DELETE …/members/:name` | administrator | `{role}`, which is `engineer`, `reviewer` or `installer` |
 | `PUT …/tolerance` | administrator | `{tolerance}` |
 | `POST …/revisions` | engineer | `{based_on, nodes, airflows}`, the whole design. The reply has its `revision`, what was `withdrawn`, and its `imbalances` |
+| `POST …/copies` | engineer | `{based_on, project, revision}`. It saves the nodes and airflows of that project's revision, and replies as `POST …/revisions` does |
 | `POST …/approvals` | reviewer | `{piece, revision}`, and an optional `comment` |
 | `POST …/rejections` | reviewer | `{piece, revision, comment}` |
 | `GET …/pieces` | engineer, reviewer | Each piece's approval and what it builds on, and all imbalances |
@@ -104,6 +105,16 @@ A write may have an `idempotency-key` header, which makes it safe to retry.
 An approval is refused with the first of these that applies: 403 `wrong_role`, 403 `own_work`,
 409 `outdated_revision`, 404 `no_such_piece`, 409 `already_approved`, 409 `unbalanced` and
 409 `waiting_for_approvals`. A design whose parts don't fit together gets 422, with its `faults`.
+
+## Copies
+
+A copy's `project` is an id, which may be this project's own, to go back to an earlier design. Notes
+are copied, but no tolerance, member, approval, decision, notice or mark is. A well-formed request is
+refused with the first of these that applies:
+
+1. 404 for an outsider of this project, or 403 `wrong_role` for anyone else but its engineers.
+2. 409 `outdated_revision`.
+3. The refusal that the caller would get from reading the source revision.
 
 ## Changes and notices
 

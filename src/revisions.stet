@@ -1,4 +1,4 @@
-// Saving and reading the revisions of a project's design.
+// Saving, copying and reading the revisions of a project's design.
 import error
 import json { Json }
 import server/http { Created, Reply, Request, Response, SignedIn, Staff }
@@ -16,6 +16,7 @@ pub fn add_routes(edit router: http.Router<Text>) {
     group.write("POST /projects/:id/revisions", submit)
   })
 
+  router.write("POST /projects/:id/copies", add_copy)
   router.write("PUT /projects/:id/tolerance", set_tolerance)
   router.read("GET /projects/:id/revisions", list)
   router.read("GET /projects/:id/revisions/:number", show)
@@ -39,18 +40,46 @@ fn submit(
   database.write(request, caller, (state, tx) => {
     project = access.project(state, access.writer(tx), id, :revise)
     if sent.based_on != project.review.revision { fail outdated() }
-
-    current = state.latest_design(id, project)
-    next = Design { tolerance: current.tolerance, nodes: sent.nodes, airflows: sent.airflows }
-    faults = next.faults() + pieces.circular_branches(next)
-      .map(branch => { Fault { at: "{branch}", problem: :circular_branches } })
-
-    if not faults.is_empty() {
-      return http.json(422, json.encode(Invalid { message: "the design has faults", faults }))
-    }
-
-    save(edit state, tx, id, project, current, next)
+    check_and_save(edit state, tx, id, project, sent.nodes, sent.airflows)
   })
+}
+
+// `project` and `revision` name the source.
+data NewCopy is Json { based_on: Int, project: Text, revision: Int }
+
+fn add_copy(caller: SignedIn<Text>, request: Request, id: Str, sent: NewCopy) -> Response {
+  // A repeated request skips the write, so the role is checked here too.
+  _ = access.project(database.state(), access.reader(caller), id, :revise)
+  database.write(request, caller, (state, tx) => save_copy(edit state, tx, id, sent))
+}
+
+fn save_copy(edit state: State, tx: Tx, id: Str, sent: NewCopy) -> Response {
+  project = access.project(state, access.writer(tx), id, :revise)
+  if sent.based_on != project.review.revision { fail outdated() }
+
+  source = whole(state, access.writer(tx), sent.project, sent.revision)
+  check_and_save(edit state, tx, id, project, source.nodes, source.airflows)
+}
+
+// Saves these nodes and airflows under the project's own tolerance, unless they have faults.
+fn check_and_save(
+  edit state: State,
+  tx: Tx,
+  id: Str,
+  take project: Project,
+  take nodes: Nodes,
+  take airflows: Airflows,
+) -> Response {
+  current = state.latest_design(id, project)
+  next = Design { tolerance: current.tolerance, nodes, airflows }
+  faults = next.faults() + pieces.circular_branches(next)
+    .map(branch => { Fault { at: "{branch}", problem: :circular_branches } })
+
+  if not faults.is_empty() {
+    return http.json(422, json.encode(Invalid { message: "the design has faults", faults }))
+  }
+
+  save(edit state, tx, id, project, current, next)
 }
 
 pub fn outdated() -> error.Error {
