@@ -116,6 +116,9 @@ refused with the first of these that applies:
 2. 409 `outdated_revision`.
 3. The refusal that the caller would get from reading the source revision.
 
+A copy is listed as by its caller, but it's also the work of all who were the source's authors as of
+that revision. They get 403 `own_work` for any approval in this project, or in one that copies it.
+
 ## Changes and notices
 
 `…/changes` compares the revision that a piece was last approved on with the latest. Each side has the

@@ -865,6 +865,59 @@ test "a later revision of a copy or its source leaves the other alone" {
   })
 }
 
+test "nobody approves a copy of their own work, or a copy of that" {
+  with_server(() => {
+    ((a, b), c) = (two_projects(), new_team("c"))
+    set_role(b.path, "c-engineer", "reviewer")
+    expect b.copy_from(a.id(), 2, based_on: 0).status() == 201
+    expect b.submit(noted_flat(30, 31), 1).status() == 201
+    kill()
+    start([])
+    expect c.copy_from(b.id(), 2, based_on: 0).status() == 201
+
+    for (team, revision) in [(b, 2), (c, 1)] {
+      for (name, author) in [("a-engineer", a.engineer), ("b-engineer", b.engineer)] {
+        set_role(team.path, name, "reviewer")
+        expect refusal_in(Team { ..team, reviewer: author }.approve("room:bedroom", revision))
+          == "403 own_work"
+      }
+
+      team.approve_all(["room:bedroom"], revision)
+    }
+  })
+}
+
+test "a copy is the work of those who saved its source or an earlier revision, and no later one" {
+  with_server(() => {
+    (a, b) = two_projects()
+    later = Team { ..a, engineer: new_member(a.path, "cy", "engineer") }
+    expect later.submit(noted_flat(30, 31), 2).status() == 201
+    revision = each(2, 3)
+    expect b.copy_from(a.id(), revision, based_on: 0).status() == 201
+
+    for name in ["a-engineer", "cy"] { set_role(b.path, name, "reviewer") }
+    expect refusal_in(Team { ..b, reviewer: a.engineer }.approve("room:bedroom", 1))
+      == "403 own_work"
+    expect Team { ..b, reviewer: later.engineer }.approve("room:bedroom", 1).status()
+      == if revision == 2 { 201 } else { 403 }
+  })
+}
+
+test "only a copy that makes a revision adds authors, and their unaffected approvals stand" {
+  with_server(() => {
+    (a, b) = two_projects()
+    set_role(b.path, "a-engineer", "reviewer")
+    author = Team { ..b, reviewer: a.engineer }
+    expect b.submit(noted_flat(30, 30), 0).status() == 201
+    expect b.copy_from(a.id(), 2, based_on: 1).status() == 200
+    author.approve_all(["room:bedroom", "room:bathroom"], 1)
+
+    expect b.copy_from(a.id(), 1, based_on: 1).json_at("withdrawn") == `["room:bathroom"]`
+    expect b.standing() == ["room:bedroom"]
+    expect refusal_in(author.approve("room:bathroom", 2)) == "403 own_work"
+  })
+}
+
 test "a repeated copy gets its first reply only while its caller's roles are the same" {
   with_server(() => {
     (a, b) = two_projects()

@@ -13,7 +13,7 @@ pub data Approval is Json { by: Text, revision: Int, at: Moment }
 // doesn't save the whole design again, and each method has to be given the latest one.
 pub type Review {
   pub readonly revision: Int = 0,
-  pub readonly authors: Set<Text> = Set(),  // of any revision, and not just the latest
+  pub readonly authors: Set<Text> = Set(),  // of any revision, or of what one was copied from
   pub readonly approvals: Map<Piece, Approval> = Map(),
 }
 
@@ -206,6 +206,9 @@ pub fn Review.revise(edit self, before: Design, after: Design, author: Str) -> L
 
   withdrawals
 }
+
+// Counts these people as authors too, so that they can't approve a copy of their work.
+pub fn Review.credit(edit self, authors: Set<Text>) { @authors.add_all(authors) }
 
 proof fn unaffected_piece_is_supported(
   was: Review,

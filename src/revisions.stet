@@ -58,7 +58,8 @@ fn save_copy(edit state: State, tx: Tx, id: Str, sent: NewCopy) -> Response {
   if sent.based_on != project.review.revision { fail outdated() }
 
   source = whole(state, access.writer(tx), sent.project, sent.revision)
-  check_and_save(edit state, tx, id, project, source.nodes, source.airflows)
+  authors = state.authors_as_of(sent.project, sent.revision)
+  check_and_save(edit state, tx, id, project, source.nodes, source.airflows, authors)
 }
 
 // Saves these nodes and airflows under the project's own tolerance, unless they have faults.
@@ -69,6 +70,7 @@ fn check_and_save(
   take project: Project,
   take nodes: Nodes,
   take airflows: Airflows,
+  source_authors: Set<Text> = Set(),
 ) -> Response {
   current = state.latest_design(id, project)
   next = Design { tolerance: current.tolerance, nodes, airflows }
@@ -79,7 +81,7 @@ fn check_and_save(
     return http.json(422, json.encode(Invalid { message: "the design has faults", faults }))
   }
 
-  save(edit state, tx, id, project, current, next)
+  save(edit state, tx, id, project, current, next, source_authors)
 }
 
 pub fn outdated() -> error.Error {
@@ -106,6 +108,7 @@ fn save(
   take project: Project,
   current: Design,
   next: Design,
+  source_authors: Set<Text> = Set(),
 ) -> Response {
   imbalances = balance.imbalances(next, next.nodes.keys())
   if next == current {
@@ -113,10 +116,11 @@ fn save(
   }
 
   withdrawals = project.review.revise(current, next, tx.user_id)
+  project.review.credit(source_authors)
   state.record_withdrawals(tx, id, edit project, withdrawals)
   state.announce(id, project.decision_count, next)
   revision = project.review.revision
-  state.revisions.insert((id, revision), Revision { by: tx.user_id, at: tx.now })
+  state.revisions.insert((id, revision), Revision { by: tx.user_id, at: tx.now, source_authors })
   state.designs.insert((id, revision), next)
   state.projects.put(id, project)
   Created(Saved { revision, withdrawn: withdrawals.map(each => each.piece), imbalances }).respond()
@@ -152,7 +156,7 @@ fn show(caller: SignedIn<Text>, request: Request, id: Str, number: Int) -> Whole
 
 pub fn whole(state: State, person: Person, id: Str, number: Int) -> Whole {
   _ = access.project(state, person, id, :read_work)
-  Revision { by, at } = error.found(state.revisions.get((id, number)))
+  Revision { by, at, .. } = error.found(state.revisions.get((id, number)))
   Design { tolerance, nodes, airflows } =
     state.designs.get((id, number)) else panic("every revision has a design")
   Whole { revision: number, by, at, tolerance, nodes, airflows }

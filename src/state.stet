@@ -44,8 +44,9 @@ RoleIndexes is store.Indexes<(Text, Text), Role> {
 pub type ProjectName = Text where 1 <= it.size <= 200
 pub data Project { name: ProjectName, review: Review, decision_count: Int = 0 }
 
-// The design itself is in a table of its own, so that listing revisions doesn't read it.
-pub data Revision { by: Text, at: Moment }
+// The design itself is in a table of its own, so that listing revisions doesn't read it. A copy has
+// `source_authors`, who had worked on what was copied.
+pub data Revision { by: Text, at: Moment, source_authors: Set<Text> = Set() }
 
 pub type Verdict = approved | rejected | withdrawn
 pub type Comment = Text where 1 <= it.size <= 2_000
@@ -104,6 +105,18 @@ pub fn State.read_through(self, id: Str, name: Str) -> Int {
 
 pub fn State.latest_design(self, id: Str, project: Project) -> Design {
   @designs.get((id, project.review.revision)) else panic("every revision has a design")
+}
+
+// Who had worked on the project's design by this revision. Revision 0 is nobody's work.
+pub fn State.authors_as_of(self, id: Str, last: Int) -> Set<Text> {
+  var authors = Set<Text>()
+  for done in 0..last {
+    revision = @revisions.get((id, done + 1)) else panic("the history has no gaps")
+    authors.add(revision.by)
+    authors.add_all(revision.source_authors)
+  }
+
+  authors
 }
 
 // In every project, each standing approval is sound in the latest design.
@@ -238,7 +251,9 @@ pub State is saved_state.Stored {
         moves_to(before, after, id, number)
       })
       and revisions.all_changes(before.revisions, ((id, number), _, revision) => {
-        moves_to(before, after, id, number) and revision == Revision { by: tx.user_id, at: tx.now }
+        moves_to(before, after, id, number)
+          and revision?.by == tx.user_id
+          and revision?.at == tx.now
       })
 
     kept_sequence = tx.keeps_rule("each revision is stored in turn, as it was made", in_sequence)

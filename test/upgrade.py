@@ -1,5 +1,5 @@
 #!/usr/bin/env python3
-"""Starts the built server on data that was saved before there were notices.
+"""Starts the built server on data that was saved before there were notices or copies.
 
 before-notices.zip is the data folder of commit ff2336a, without its reserved space. README.md's flat
 was approved in full, its bathroom was renamed to wc, and it was approved in full again.
@@ -7,6 +7,7 @@ was approved in full, its bathroom was renamed to wc, and it was approved in ful
 import json
 import os
 import subprocess
+import urllib.error
 import urllib.request
 import zipfile
 
@@ -21,13 +22,14 @@ def start():
     return server
 
 
-def call(token, path, body=None):
+def call(token, path, body=None, method=None):
     request = urllib.request.Request(
         os.environ["URL"] + path,
+        method=method,
         data=body,
         headers={"authorization": f"Bearer {token}", "content-type": "application/json"},
     )
-    return json.load(urllib.request.urlopen(request, timeout=60))
+    return json.loads(urllib.request.urlopen(request, timeout=60).read() or "null")
 
 
 os.umask(0o077)
@@ -60,5 +62,23 @@ try:
     server = start()
     assert call(ivy, f"{project}/notices")["items"] == notices
     assert call(ADMIN, f"{project}/acknowledgements")["items"] == marks
+
+    # An old revision can be copied, and is still its author's work.
+    source = call(ADMIN, f"{project}/revisions/1")
+    other = "/projects/" + call(ADMIN, "/projects", b'{"name": "Next door", "tolerance": 5}')["id"]
+    bob = call(ADMIN, "/users", b'{"name": "bob"}')["token"]
+    author = call(ADMIN, f"/users/{source['by']}/token", b"")["token"]
+    call(ADMIN, f"{project}/members/bob", b'{"role": "reviewer"}', "PUT")
+    call(ADMIN, f"{other}/members/bob", b'{"role": "engineer"}', "PUT")
+    call(ADMIN, f"{other}/members/{source['by']}", b'{"role": "reviewer"}', "PUT")
+    named = {"based_on": 0, "project": project.split("/")[-1], "revision": 1}
+    call(bob, f"{other}/copies", json.dumps(named).encode())
+    saved = call(bob, f"{other}/revisions/1")
+    assert (saved["nodes"], saved["airflows"]) == (source["nodes"], source["airflows"])
+    try:
+        call(author, f"{other}/approvals", b'{"piece": "room:bedroom", "revision": 1}')
+        raise AssertionError("an author approved a copy of their work")
+    except urllib.error.HTTPError as refusal:
+        assert json.load(refusal)["error"] == "own_work"
 finally:
     server.kill()
