@@ -933,6 +933,22 @@ test "a repeated copy gets its first reply only while its caller's roles are the
   })
 }
 
+test "when copies and a revision start from the same one, only one is saved" {
+  with_server(() => {
+    (a, b) = two_projects()
+    statuses = simulate(only: [], () => tasks.map_index(3, i => {
+      reply = if i == 0 { b.submit(flat(), 0) } else { b.copy_from(a.id(), i, based_on: 0) }
+      reply.status()
+    }))
+
+    expect statuses.sorted() == [201, 409, 409]
+    saved = decoded<Airflows>(b.reviewer.get("{b.path}/revisions/1"), "airflows")
+    for i, design in [flat(), noted_flat(30, 25), noted_flat(30, 30)] {
+      expect (saved == design.airflows) == (statuses[i] == 201)
+    }
+  })
+}
+
 // This runs many times, with a crash, a power loss, a full disk or a failed sync at each step.
 test "whatever fails, a revision and its withdrawals are saved together, and once" {
   set_time_limit(5m)
@@ -1048,6 +1064,7 @@ fn try_every_write(team: Team, person: TestClient) {
   stranger = Team { ..team, engineer: person, reviewer: person }
   for revision in 1..=3 {
     _ = stranger.submit(flat(), revision)
+    _ = stranger.copy_from(team.id(), revision, based_on: revision)
     for piece in ["room:bedroom", "room:vault"] {
       _ = stranger.approve(piece, revision)
       _ = stranger.reject(piece, revision)
@@ -1073,9 +1090,32 @@ test "an outsider can't tell that a project exists, or what's done in it" {
   })
 }
 
+test "trying to copy from a project tells its installers and outsiders nothing" {
+  set_time_limit(5m)
+  two_worlds.run(with_server, worlds => {
+    (home, school) = (new_team("flat"), new_team("school"))
+    set_role(school.path, "flat-installer", "engineer")
+    outsiders = [home.installer, school.engineer]
+    _ = worlds.secretly(owner: home.engineer, outsiders: outsiders, () => home.submit(flat(), 0))
+    for engineer in outsiders {
+      for revision in 0..=2 {
+        _ = Team { ..school, engineer }.copy_from(home.id(), revision, based_on: 0)
+      }
+    }
+  })
+}
+
 // `State.rules` can't see a request or a reply, so this test is what shows that a valid request is
 // accepted, that what's saved is what was sent, and that each reply is true.
-type Action = revise(Edit) | approve(Pick) | approve_each | reject(Pick) | crash
+type Action =
+  | revise(Edit)
+  | go_back(Pick)
+  | copy_in(Building)
+  | approve(Pick)
+  | approve_each
+  | reject(Pick)
+  | crash
+
 type Actions = List<Action> where it.size <= 12
 
 // `designs` has each revision that the server should have kept.
@@ -1090,13 +1130,24 @@ fn decoded<T: json.Json + Owned>(reply: Reply, path: Str) -> T {
 }
 
 fn Team.expect_revision(self, edit expected: Expected, next: Design) {
-  was = copy expected.model
-  reply = if next.tolerance == was.design.tolerance {
+  reply = if next.tolerance == expected.model.design.tolerance {
     @submit(next, expected.revision())
   } else {
     admin().put("{@path}/tolerance", json.object().put("tolerance", next.tolerance).finish())
   }
 
+  expect_saved(edit expected, next, reply)
+}
+
+// A copy does what submitting the source's nodes and airflows would.
+fn Team.expect_copy(self, edit expected: Expected, source: Team, revision: Int, design: Design) {
+  reply = @copy_from(source.id(), revision, expected.revision())
+  next = Design { ..design, tolerance: expected.model.design.tolerance }
+  expect_saved(edit expected, next, reply)
+}
+
+fn expect_saved(edit expected: Expected, next: Design, reply: Reply) {
+  was = copy expected.model
   if not Model { design: next }.is_valid() {
     expect reply.status() == 422
     return
@@ -1213,6 +1264,8 @@ test "the whole server agrees with the slow model" (building: Building, actions:
   set_time_limit(5m)
   with_server(() => {
     team = new_team()
+    other = Team { ..new_team("other", tolerance: 5), engineer: team.engineer }
+    set_role(other.path, "flat-engineer", "engineer")
     empty = Design { tolerance: 0.5 }
     var expected = Expected { model: Model { design: empty }, designs: [empty] }
     team.expect_revision(edit expected, Design { ..building.design(), tolerance: 0.5 })
@@ -1222,6 +1275,15 @@ test "the whole server agrees with the slow model" (building: Building, actions:
       match action {
         :revise(change) =>
           team.expect_revision(edit expected, edited(expected.model.design, [change]))
+        :go_back(at) => {
+          revision = at % expected.designs.size
+          team.expect_copy(edit expected, team, revision, expected.designs[revision])
+        }
+        :copy_in(source) => {
+          latest = other.engineer.get(other.path).int_at("revision")
+          revision = other.submit(source.design(), latest).int_at("revision")
+          team.expect_copy(edit expected, other, revision, source.design())
+        }
         :approve(at) => team.expect_answer(edit expected, picked(pieces + ["room:attic"], at))
         :approve_each => for piece in pieces { team.expect_answer(edit expected, piece) }
         :reject(at) => {

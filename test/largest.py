@@ -167,6 +167,19 @@ def main(count):
         [mark] = call(reviewer, "GET", f"{project}/acknowledgements", 200)["items"]
         assert (mark["through"], mark["unread"]) == (2 * count, 2 + 2 * count)
 
+        def copy(target, revision, based_on, status):
+            body = {"based_on": based_on, "project": created["id"], "revision": revision}
+            return call(engineer, "POST", f"{target}/copies", status, body)
+
+        assert sorted(copy(project, 1, 5, 201)["withdrawn"]) == ["branch:ring", "system"]
+        twin = call(ADMIN, "POST", "/projects", 201, {"name": "Twin", "tolerance": 0})
+        other = f"/projects/{twin['id']}"
+        call(ADMIN, "PUT", f"{other}/members/engineer", 204, {"role": "engineer"})
+        copy(other, 6, 0, 201)
+        copy(other, 1, 1, 200)
+        saved = call(engineer, "GET", f"{other}/revisions/1", 200)
+        assert {part: saved[part] for part in ("nodes", "airflows")} == corridor()
+
         server.terminate()
         assert server.wait(20) == 0
     finally:
