@@ -54,12 +54,45 @@ fn add_copy(caller: SignedIn<Text>, request: Request, id: Str, sent: NewCopy) ->
 }
 
 fn save_copy(edit state: State, tx: Tx, id: Str, sent: NewCopy) -> Response {
+  claim if succeeds {
+    (old state).roles.row((sent.project, tx.user_id)) is some(:engineer | :reviewer)
+  }
+
+  claim if succeeds and result.status != 422 { has_copied(old state, state, id, sent) }
+  claim credits_copy(old state, state, id, sent, tx.user_id)
+
   project = access.project(state, access.writer(tx), id, :revise)
   if sent.based_on != project.review.revision { fail outdated() }
 
   source = whole(state, access.writer(tx), sent.project, sent.revision)
   authors = state.authors_as_of(sent.project, sent.revision)
   check_and_save(edit state, tx, id, project, source.nodes, source.airflows, authors)
+}
+
+// The project's latest design has the source's nodes and airflows, and the tolerance that it had.
+spec fn has_copied(before: State, after: State, id: Str, sent: NewCopy) -> Bool {
+  before.designs.row((sent.project, sent.revision)) is some(source)
+    and before.designs.row((id, sent.based_on)) is some(previous)
+    and after.projects.row(id) is some(project)
+    and after.designs.row((id, project.review.revision)) is some(latest)
+    and latest.nodes == source.nodes
+    and latest.airflows == source.airflows
+    and latest.tolerance == previous.tolerance
+}
+
+// A new revision adds just the caller and the source's authors, and stores those for later copies.
+spec fn credits_copy(before: State, after: State, id: Str, sent: NewCopy, caller: Str) -> Bool {
+  every user: Text {
+    if before.projects.row(id) is some(was)
+        and after.projects.row(id) is some(now)
+        and now.review.revision != was.review.revision {
+      wrote_source = before.had_worked_on(sent.project, sent.revision, user)
+      now.review.authors.has(user)
+          == (wrote_source or user == caller or was.review.authors.has(user))
+        and after.revisions.row((id, now.review.revision)) is some(saved)
+        and saved.source_authors.has(user) == wrote_source
+    }
+  }
 }
 
 // Saves these nodes and airflows under the project's own tolerance, unless they have faults.

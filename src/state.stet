@@ -107,10 +107,22 @@ pub fn State.latest_design(self, id: Str, project: Project) -> Design {
   @designs.get((id, project.review.revision)) else panic("every revision has a design")
 }
 
-// Who had worked on the project's design by this revision. Revision 0 is nobody's work.
+// Whether the user had worked on the project's design by revision `last`. Revision 0 is nobody's.
+pub spec fn State.had_worked_on(self, id: Str, last: Int, user: Str) -> Bool {
+  any number: Int {
+    1 <= number <= last
+      and @revisions.row((id, number)) is some(revision)
+      and (revision.by == user or revision.source_authors.has(user))
+  }
+}
+
 pub fn State.authors_as_of(self, id: Str, last: Int) -> Set<Text> {
+  claim every user: Text { result.has(user) == @had_worked_on(id, last, user) }
+
   var authors = Set<Text>()
   for done in 0..last {
+    invariant every user: Text { authors.has(user) == @had_worked_on(id, done, user) }
+
     revision = @revisions.get((id, done + 1)) else panic("the history has no gaps")
     authors.add(revision.by)
     authors.add_all(revision.source_authors)
@@ -196,6 +208,23 @@ spec fn gives_true_causes(before: State, after: State) -> Bool {
           and was.review.approvals.has(lower)
           and not now.review.approvals.has(lower)
       }
+    }
+  }
+}
+
+// A change that revises one project leaves the others' approvals, members, marks and designs alone.
+spec fn revises_one_project(before: State, after: State) -> Bool {
+  every id: Text, other: Text {
+    if before.projects.row(id) is some(was)
+        and after.projects.row(id) is some(now)
+        and now.review.revision != was.review.revision
+        and other != id {
+      identical(after.projects.row(other), before.projects.row(other))
+        and identical(after.roles, before.roles)
+        and identical(after.marks, before.marks)
+        and every number: Int {
+          identical(after.designs.row((other, number)), before.designs.row((other, number)))
+        }
     }
   }
 }
@@ -365,6 +394,7 @@ pub State is saved_state.Stored {
       proved require if before.is_sound() { after.is_sound() }
       proved require withdraws_exactly(before, after)
       proved require rejects_exactly(before, after)
+      proved require revises_one_project(before, after)
       proved require if before.is_sound() { gives_true_causes(before, after) }
     }
   }
