@@ -47,7 +47,8 @@ The bedroom is approved, and the bathroom gets 409:
 
 The first start on data from before there were notices works them out from each project's history,
 before it prints "ready", and needs room on the disk to save them. An older build refuses the data
-after that, so take a copy first if you may have to go back.
+after that, so take a copy first if you may have to go back. A build from before `…/copies` refuses
+the data once a design has been copied.
 
 ## Designs
 
@@ -165,6 +166,8 @@ and changes, so go by `next`.
   withdrawn with it. With no `built_on`, the piece itself was changed or rejected.
 - Revisions and decisions are numbered without gaps, and say who really made them and when. Once
   stored, they're never changed or removed.
+- A write that revises one project changes no other project's designs, latest revision, authors or
+  approvals, and nobody's role or mark. That it adds no notice or rejection there is only tested.
 - A notice, and the inputs that it shows, are never changed or removed. A write that stores decisions
   also works out their notices, and the count of those worked out never falls or passes the history.
 - A mark only rises, to the number of a notice, and only by the installer whose it is.
@@ -177,6 +180,11 @@ that what's saved is what was sent, or that the reply is true. Those are tested,
   applies, from `own_work` on, in the order above. One for imbalance lists every covered node that's
   out, and no other, with its true figures. `waiting_for` has just the unapproved pieces that it
   builds on directly.
+- After a copy that's accepted, the project's latest design has exactly the named revision's nodes and
+  airflows, and the tolerance that it had. The caller is an engineer or a reviewer of the source.
+  That a valid copy is accepted, and the order of the refusals, are only tested.
+- A copy that makes a revision adds just these authors: its caller, whoever saved the source's
+  revisions from 1 to the named one, and the authors that copies among those brought with them.
 - The installers' view has the nodes of the approved pieces, their airflows, and no others.
 - The check for reading, revising, deciding or acknowledging passes the roles that are listed above,
   and no others.
@@ -209,4 +217,5 @@ checks how long a reply takes.
 unread notices, the list of marks, the notices of older projects, and the largest design.
 The proofs go by each airflow's kind to say what a branch builds on, and refusing
 a wrong kind is only tested. The slow model starts from a flat, an office or nothing, and adds,
-removes, converts and annotates nodes and airflows.
+removes, converts and annotates nodes and airflows. It also copies earlier revisions, and another
+project's.
