@@ -237,6 +237,7 @@ proof fn unaffected_piece_is_supported(
     if builds_on(before, piece, lower) { now.approvals.has(lower) }
   }
 
+  // What it builds on is still approved, so none of that has changed.
   prove every lower: Piece {
     if builds_on(before, piece, lower) { has_same_inputs(before, after, lower) }
   }
