@@ -151,16 +151,18 @@ and changes, so go by `next`.
 
 ## What's proved, and what isn't
 
-**Proved of every route,** trusting the store to keep what it's given:
+**Proved of what every route does to the stored data,** trusting the store to keep what it's given:
 - Air balances, within the tolerance, at every node that a standing approval covers, and all that
   the piece builds on is approved too.
 - A new revision withdraws exactly the approvals that cover a piece whose inputs it changed. A
   rejection withdraws exactly those that cover the rejected piece. Nothing else withdraws one.
-- Whoever saves a revision of a design counts as its author for good. No author approves any of it,
-  and every approval is of the revision that's then the latest.
+- Whoever saves a revision is an author of that project for good, and approves nothing in it from then
+  on. A design that's submitted by hand to another project doesn't bring its authors along.
+- Every approval is given on the latest revision. That a request which names an older one is refused,
+  and not taken to mean the latest, is only tested.
 - Only a project's reviewers approve or reject, and only its engineers change nodes and airflows.
-- Only the administrator changes users and roles, adds a project or sets a tolerance, and nobody else
-  but a project's engineers makes a revision.
+- Only the administrator changes users and roles, adds a project or sets a tolerance. Only they and a
+  project's engineers make a revision.
 - Each approval that's given or withdrawn is stored as one decision, in the same write, and none is
   stored that didn't happen. A withdrawal's `built_on` is a piece directly under it that was
   withdrawn with it. With no `built_on`, the piece itself was changed or rejected.
@@ -168,54 +170,55 @@ and changes, so go by `next`.
   stored, they're never changed or removed.
 - A write that revises one project changes no other project's designs, latest revision, authors or
   approvals, and nobody's role or mark. That it adds no notice or rejection there is only tested.
-- A notice, and the inputs that it shows, are never changed or removed. A write that stores decisions
-  also works out their notices, and the count of those worked out never falls or passes the history.
-- A mark only rises, to the number of a notice, and only by the installer whose it is.
+- A notice, and the inputs that it shows, are never changed or removed.
+- An installer's mark only rises, to the number of a notice, and only they can raise it.
 
-These are about what each write does to the stored data. They don't say that a request is accepted,
-that what's saved is what was sent, or that the reply is true. Those are tested, against a slow model.
+These don't say that a request is accepted, that what's saved is what was sent, or that the reply is
+true. Those are tested, against a slow, simple model of the rules.
 
-**Proved of the functions that the routes call.** That they're called, and the JSON, are tested:
+**Proved of the functions that the routes call.** That each route calls the right one, with the right
+values, and turns its answer into the right JSON, is only tested:
 - A piece that meets the conditions is always approved. Otherwise the refusal is the first that
   applies, from `own_work` on, in the order above. One for imbalance lists every covered node that's
   out, and no other, with its true figures. `waiting_for` has just the unapproved pieces that it
   builds on directly.
 - After a copy that's accepted, the project's latest design has exactly the named revision's nodes and
-  airflows, and the tolerance that it had. The caller is an engineer or a reviewer of the source.
-  That a valid copy is accepted, and the order of the refusals, are only tested.
+  airflows, and the project keeps its own tolerance. The caller is an engineer or a reviewer of the
+  source. That a valid copy is accepted, and the order of the refusals, are only tested.
 - A copy that makes a revision adds just these authors: its caller, whoever saved the source's
-  revisions from 1 to the named one, and the authors that copies among those brought with them.
-- The installers' view has the nodes of the approved pieces, their airflows, and no others.
+  revisions from 1 to the named one, and any authors that earlier copies brought into those.
+- `…/approved` has the nodes of the approved pieces, their airflows, and no others.
 - The check for reading, revising, deciding or acknowledging passes the roles that are listed above,
   and no others.
 - A list of changes has every difference between its two sides, with true values, and nothing else.
   Each side has just the inputs that are described above. Choosing the two revisions, the list's
   order, and that it has no repeats, are only tested.
-- Withdrawing a room or branch calls for exactly one `stop`, and approving it again for exactly one
-  `resume`, with the decision's time. A first approval calls for none, and the system's only for
-  `removed`. Which pieces are removed, and that each notice that's called for is stored, in order and
-  under the next number, are only tested.
-- All that's kept for notices to show is a piece's own inputs, as it's approved.
+- The right notices are worked out for a decision: one `stop` when a room or branch is withdrawn, one
+  `resume` when it's approved again, and none the first time. They have the decision's time. Approving
+  the system gives only `removed` notices, and which pieces get one is only tested. So is that
+  installers get each of these notices, once, in order, and no others.
+- A notice shows only its piece's own inputs, which are set aside when the piece is approved. That
+  they're taken from the approved revision, and never from a draft, is only tested.
 
-**Proved of what each GET of a project returns,** refusals included:
-- An outsider is refused in the same way whatever is stored, and whether or not the project exists.
-- Notices aside, an installer gets the same JSON whatever the unapproved work is. It depends only on
-  the project's name, tolerance and members, the standing approvals, and the approved pieces' inputs.
-  An approval has its revision's number, which does tell how many revisions came before it.
-- Each notice that's listed is one of that project's, and shows just the inputs that were kept for
-  its approvals. That their order and pages give nothing away is only tested.
+**Proved of who can learn what from a GET,** refusals included:
+- An outsider of a project is refused in the same way whatever is stored, and whether or not the
+  project exists.
+- Notices aside, an installer gets the same JSON whatever the unapproved work is. An approval has its
+  revision's number, which does tell how many revisions came before it.
+- A project's list of notices has only that project's, each with the inputs that were set aside for it.
+  That their order and pages give nothing away is only tested.
 - Someone's list of projects doesn't change with the work in one where they're an installer or an
   outsider.
+- The server has no other GET than those in src/privacy.stet, where these proofs are.
 
-It's also proved that the server has no read but those that src/privacy.stet lists. Each handler is
-trusted to call the function that the proof is about, and to pass it the real caller.
-This says nothing of headers, or of the replies to writes. Those are tested, by playing a scene with
-and without the hidden work, and comparing all that an installer or an outsider is sent. Nothing
-checks how long a reply takes.
+These trust each route to call the function that the proof is about, with the real caller. They don't
+cover headers, the replies to writes, or whether a member's replies could show something of another
+project, such as who its members are. Those are left to tests, which run the same requests with and
+without the hidden work, and compare all that an installer or an outsider is sent. Nothing checks how
+long a reply takes.
 
 **Only tested:** finding a design's faults, surviving a crash or a full disk, signing in, paging,
 unread notices, the list of marks, the notices of older projects, and the largest design.
-The proofs go by each airflow's kind to say what a branch builds on, and refusing
-a wrong kind is only tested. The slow model starts from a flat, an office or nothing, and adds,
-removes, converts and annotates nodes and airflows. It also copies earlier revisions, and another
-project's.
+The proofs go by each airflow's kind to say what a branch builds on, and refusing a wrong kind is
+only tested. The slow model starts from a flat, an office or nothing, and adds, removes, converts and
+annotates nodes and airflows. It also copies earlier revisions, and another project's.
