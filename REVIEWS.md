@@ -38,3 +38,47 @@ Each of these was seen, and could hurt a user. None breaks a rule as README.md a
 
 README.md's other two limits weren't tried, and are the owner's to weigh too: one engineer can fill the
 disk for every project, and timing can show an installer a draft's size.
+
+## 2027-01-07, a second review, of commit e96dd73
+
+The code is the same as above, so this looked where that review didn't. **It found one small bug,**
+which loses no data and gives nothing away.
+
+### Bug: `…/changes` can give 400 before it checks the caller's role
+- **Input:** an installer or an outsider sends `GET …/changes?piece=room:50%`, with the `%` not escaped.
+  `?piece=%ff` and `?piece=system&piece=system` do the same.
+- **Right answer:** 403 `wrong_role` for the installer, and 404 for the outsider, as `?piece=nonsense`
+  gets. NOTES.md says that this route checks the role first, "so 403 and 404 come before 400".
+- **What it did:** 400 `bad_request` for both, whether or not the project exists.
+
+### What else was tried
+All on the built server, over HTTP:
+- 40,000 random designs, against a model of their faults. It agreed on all, including the 1,097 with a
+  mislabeled run of ducts, and the 3,584 others with circular branches.
+- Twelve projects' random histories, saved by the build from before notices, and then upgraded through
+  14 kills. Their changes and 6,276 notices matched those of the same requests to today's build.
+  Upgrading 5,000 approvals and withdrawals took 3 s. Older builds refuse the data as README.md says.
+- A chain of 2,500 branches with the longest names and notes, approved in full. Withdrawing it all took
+  0.6 s beside 48 readers, and none of them saw it half done. With 256 MB of memory or less, that load
+  got the write refused, with 503 or 507. Posting 79,800 `removed` notices at once took 1.9 s.
+- A limit on file size, in place of a full disk. Writes got 507, reads went on, and nothing was lost.
+- Flipped bits and missing files. Each gave a refused start, a 500 or the right answer. With the data
+  folder replaced while in use, writes got 503.
+- Eight callers sending one approval or rejection under one idempotency key, 400 times. Each was saved once.
+- Odd paths, queries and cursors, and paging through 451 projects and 1,503 members. A design of over
+  8 MiB gets 413 before the role is checked, which is the server library's way of holding off callers.
+
+### For the owner to decide
+Each of these was seen, and is a gap that NOTES.md or README.md names.
+
+1. **Should a design that was saved with a fault still be approvable?** A build from before 5401923
+   saved a fan whose duct to a supply junction is marked `extract`. The room beyond has 30 in and 10 out.
+   Today's build approved the fan's branch, and `…/pieces` gave no sign of the fault, though submitting
+   the same design gets 422. This only affects data from such a build.
+2. **Should a reviewer be told of a colleague's rejection before approving?** One rejects the unapproved
+   bathroom as "unsafe". `…/pieces` is the same as before, and another approves it on the same revision,
+   with no warning. Only `…/decisions` shows the rejection.
+3. **Is having no quota still right, now that there are copies?** 200 copies, back and forth between two
+   of the largest designs, added 750 MB in 31 s. Each request is under 100 bytes.
+4. **Is the timing leak small enough?** An installer's `GET …` took 0.4 ms with a draft of 4 nodes,
+   0.7 ms with 100, and 10 ms with 5,000. An outsider's time didn't grow with the draft.
