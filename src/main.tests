@@ -1181,6 +1181,7 @@ fn Team.expect_answer(self, edit expected: Expected, piece: Str) {
     :already_approved => {
       expect reply.status() == 409 and reply.text_at("error") == "already_approved"
     }
+    :invalid_design => panic("a design with faults is never saved here")
     :unbalanced(found) => {
       expect reply.status() == 409 and reply.json_at("imbalances") == json.encode(found)
     }

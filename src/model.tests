@@ -147,12 +147,14 @@ pub type Answer =
   | approved
   | no_such_piece
   | already_approved
+  | invalid_design
   | unbalanced(List<Imbalance>)
   | waiting_for(List<Text>)
 
 pub fn Model.approve(edit self, piece: Str) -> Answer {
   if not @pieces().has(piece) { return :no_such_piece }
   if @approved.has(piece) { return :already_approved }
+  if not piece.starts_with("room:") and not @is_valid() { return :invalid_design }
   if not @imbalances(piece).is_empty() { return :unbalanced(@imbalances(piece)) }
   if @all_under(piece).any(lower => not @approved.has(lower)) {
     return :waiting_for(@directly_under(piece).filter(lower => not @approved.has(lower)).sorted())

@@ -1,6 +1,6 @@
 // The pieces of a design that are approved one at a time, and how they build on each other.
 import graph
-import ./design { Airflow, Design, Name, Node }
+import ./design { Airflow, Design, Fault, Name, Node }
 
 pub type Piece = room(Name) | branch(Name) | system
 
@@ -107,4 +107,10 @@ pub fn circular_branches(design: Design) -> List<Piece> {
     :sorted(_) => []
     :cycle(branches) => branches
   }
+}
+
+// Returns every fault that the design is refused for.
+pub fn all_faults(design: Design) -> List<Fault> {
+  design.faults()
+    + circular_branches(design).map(branch => Fault { at: "{branch}", problem: :circular_branches })
 }

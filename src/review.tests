@@ -1,3 +1,4 @@
+import ./design { AirflowKind }
 import ./edits { Building, Edit, NodeKind, Pick, edited, picked }
 import ./model { Answer, Model }
 import ./samples { bottom_up, flat, flat_with_flow, office, room }
@@ -182,6 +183,22 @@ test "each answer, withdrawal and standing approval matches a slow model's" (
 
     expect review.standing().sorted() == model.standing()
   }
+}
+
+// An earlier build may have saved a design that's refused now, so this starts from any at all.
+test "the answers match the slow model's even if the design has faults" (
+  building: Building,
+  changes: Edits,
+) {
+  var review = first_review(), model = Model { design: edited(building.design(), changes) }
+  approve_in_both(edit review, edit model)
+}
+
+test "whichever airflow has the wrong kind, only rooms are approved" {
+  design = edited(each(flat(), office()), [:change_kind(each(0..10), each(AirflowKind.all))])
+  var review = first_review(), model = Model { design }
+  approve_in_both(edit review, edit model)
+  expect model.is_valid() or review.standing().all(piece => piece.starts_with("room:"))
 }
 
 // Generated steps could miss one of these.

@@ -107,9 +107,7 @@ fn check_and_save(
 ) -> Response {
   current = state.latest_design(id, project)
   next = Design { tolerance: current.tolerance, nodes, airflows }
-  faults = next.faults() + pieces.circular_branches(next)
-    .map(branch => { Fault { at: "{branch}", problem: :circular_branches } })
-
+  faults = pieces.all_faults(next)
   if not faults.is_empty() {
     return http.json(422, json.encode(Invalid { message: "the design has faults", faults }))
   }

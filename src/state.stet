@@ -212,6 +212,20 @@ spec fn gives_true_causes(before: State, after: State) -> Bool {
   }
 }
 
+// Whatever build saved a design, only its rooms get new approvals while it has a fault.
+spec fn approves_nothing_faulty(before: State, after: State) -> Bool {
+  every id: Text, piece: Piece {
+    if piece is not :room(_)
+        and after.projects.row(id) is some(now)
+        and now.review.approvals.get(piece) is some(approval)
+        and not (before.projects.row(id) is some(was)
+          and was.review.approvals.get(piece) == approval) {
+      after.designs.row((id, now.review.revision)) is some(design)
+        and pieces.all_faults(design).is_empty()
+    }
+  }
+}
+
 // A change that revises one project leaves the others' approvals, members, marks and designs alone.
 spec fn revises_one_project(before: State, after: State) -> Bool {
   every id: Text, other: Text {
@@ -394,6 +408,7 @@ pub State is saved_state.Stored {
       proved require if before.is_sound() { after.is_sound() }
       proved require withdraws_exactly(before, after)
       proved require rejects_exactly(before, after)
+      proved require approves_nothing_faulty(before, after)
       proved require revises_one_project(before, after)
       proved require if before.is_sound() { gives_true_causes(before, after) }
     }
