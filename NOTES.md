@@ -26,6 +26,7 @@
 11. A copy has exactly the nodes and airflows of the revision that was named.
 12. Copying from another project changes nothing in that project, and a later revision of either
     never changes the other's design.
+13. No branch or system gets a new approval while the latest design has a fault.
 
 ## Other rules
 - A project starts at revision 0, which is empty and has nothing to approve.
@@ -49,8 +50,8 @@
 - A transfer is an input of both its rooms, but neither room builds on the other.
 - Ducts may form a loop within a branch. Branches that would build on each other in a circle are
   refused, since none could be approved first.
-- Faults are looked for when a design is submitted or copied, and at no other time. So one that was
-  saved before its fault was refused stays, but a copy of it gets 422.
+- A design that was saved before its fault was refused stays, and its tolerance can be changed. Its
+  rooms can be approved and any piece rejected, but a copy of it gets 422.
 - A withdrawn approval never comes back by itself, even if the change is undone.
 - A rejection withdraws the piece's approval and those built on it. It doesn't stop a later approval.
 - An approval stands after its reviewer leaves the project or takes another role.

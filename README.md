@@ -104,8 +104,9 @@ The administrator may read everything. A list has `items` and `next`, and takes 
 A write may have an `idempotency-key` header, which makes it safe to retry.
 
 An approval is refused with the first of these that applies: 403 `wrong_role`, 403 `own_work`,
-409 `outdated_revision`, 404 `no_such_piece`, 409 `already_approved`, 409 `unbalanced` and
-409 `waiting_for_approvals`. A design whose parts don't fit together gets 422, with its `faults`.
+409 `outdated_revision`, 404 `no_such_piece`, 409 `already_approved`, 422 `invalid_design`,
+409 `unbalanced` and 409 `waiting_for_approvals`. A design whose parts don't fit together gets 422,
+with its `faults`. If an earlier build saved one, so does approving its branches or its system.
 
 ## Copies
 
@@ -148,12 +149,16 @@ and changes, so go by `next`.
 - Timing can show an installer roughly how large a draft is.
 - A duct's kind is trusted where supply and extract meet, and a wrong one there can leave rooms out
   of what a branch covers. So a heat recovery unit is best drawn as two fans.
+- An approval that an earlier build gave to a branch or system of a faulty design still stands, though
+  it may leave rooms out. It goes only as any other does, by a change or a rejection.
 
 ## What's proved, and what isn't
 
 **Proved of what every route does to the stored data,** trusting the store to keep what it's given:
 - Air balances, within the tolerance, at every node that a standing approval covers, and all that
   the piece builds on is approved too.
+- No branch or system gets a new approval while the latest design has a fault, whichever build saved
+  it. Finding the faults is only tested.
 - A new revision withdraws exactly the approvals that cover a piece whose inputs it changed. A
   rejection withdraws exactly those that cover the rejected piece. Nothing else withdraws one.
 - Whoever saves a revision is an author of that project for good, and approves nothing in it from then

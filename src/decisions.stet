@@ -43,7 +43,9 @@ fn approve(caller: SignedIn<Text>, request: Request, id: Str, sent: NewApproval)
     var project = access.project(state, access.writer(tx), id, :decide)
     design = state.latest_design(id, project)
     (by, at) = (tx.user_id, tx.now)
-    if project.review.approve(design, piece, Approval { by, revision, at }) is some(refusal) {
+    faults = state.faults_of(id, project.review.revision, design)
+    approval = Approval { by, revision, at }
+    if project.review.approve(design, faults, piece, approval) is some(refusal) {
       return refuse(refusal, design.tolerance)
     }
 
@@ -74,6 +76,7 @@ fn refuse(refusal: Refusal, tolerance: Flow) -> Response {
     :outdated => fail revisions.outdated()
     :no_such_piece => fail no_such_piece()
     :already_approved => fail error.conflict("it's already approved", code: "already_approved")
+    :invalid_design(faults) => revisions.invalid_design(faults)
     :unbalanced(imbalances) => {
       message = "air in doesn't match air out"
       http.json(409, json.encode(Unbalanced { message, tolerance, imbalances }))

@@ -22,6 +22,7 @@ pub fn Model.pieces(self) -> List<Text> {
 
 pub fn Model.directly_under(self, piece: Str) -> List<Text> {
   if piece == "system" { return @pieces().filter(other => other != piece) }
+  if piece.starts_with("room:") { return [] }
 
   var served = List<Text>()
   for _, airflow in @design.airflows {

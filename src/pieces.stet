@@ -111,6 +111,8 @@ pub fn circular_branches(design: Design) -> List<Piece> {
 
 // Returns every fault that the design is refused for.
 pub fn all_faults(design: Design) -> List<Fault> {
+  claim if result.is_empty() { design.is_closed() }
+
   design.faults()
     + circular_branches(design).map(branch => Fault { at: "{branch}", problem: :circular_branches })
 }

@@ -4,7 +4,7 @@ import server/store
 import ./balance { Imbalance, is_accurate, is_balanced }
 import ./changes { has_same_inputs }
 import ./coverage { covers, covers_node }
-import ./design { Design, Name }
+import ./design { Design, Fault, Name }
 import ./pieces { Piece, builds_on, is_in, piece_at }
 
 pub data Approval is Json { by: Text, revision: Int, at: Moment }
@@ -58,6 +58,7 @@ pub type Refusal =
   | outdated
   | no_such_piece
   | already_approved
+  | invalid_design(List<Fault>)
   | unbalanced(List<Imbalance>)
   | waiting_for(List<Piece>)
 
@@ -74,9 +75,17 @@ pub spec fn Review.may_approve(self, design: Design, piece: Piece, approval: App
     })
 }
 
-// Returns why the piece can't be approved, or none if it now is.
-pub fn Review.approve(edit self, design: Design, piece: Piece, approval: Approval) -> Refusal? {
-  claim (result is none) == (old self).may_approve(design, piece, approval)
+// Returns why the piece can't be approved, or none if it now is. `faults` are the design's, which
+// has some only if an earlier build saved it. One can hide rooms from the branch that serves them.
+pub fn Review.approve(
+  edit self,
+  design: Design,
+  faults: [Fault],
+  piece: Piece,
+  approval: Approval,
+) -> Refusal? {
+  spec is_valid = piece is :room(_) or faults.is_empty()
+  claim (result is none) == (is_valid and (old self).may_approve(design, piece, approval))
   claim if (old self).is_sound(design) { @is_sound(design) }
   claim if result is not none { identical(self, old self) }
   claim if result is none { @approvals.get(piece) == approval }
@@ -101,9 +110,10 @@ pub fn Review.approve(edit self, design: Design, piece: Piece, approval: Approva
     some(:outdated) => is_independent and not is_current
     some(:no_such_piece) => is_current and not exists
     some(:already_approved) => exists and not is_open
-    some(:unbalanced(found)) => is_open and not balances and not found.is_empty()
-    some(:waiting_for(missing)) => is_open and balances and not missing.is_empty()
-    none => is_open and balances
+    some(:invalid_design(found)) => is_open and not is_valid and found == faults
+    some(:unbalanced(found)) => is_open and is_valid and not balances and not found.is_empty()
+    some(:waiting_for(missing)) => is_open and is_valid and balances and not missing.is_empty()
+    none => is_open and is_valid and balances
   }
 
   // A refusal names every covered node that's out of balance, and no other, with its true figures.
@@ -129,6 +139,7 @@ pub fn Review.approve(edit self, design: Design, piece: Piece, approval: Approva
   if approval.revision != @revision { return :outdated }
   if not pieces.pieces_of(design).has(piece) { return :no_such_piece }
   if @approvals.has(piece) { return :already_approved }
+  if piece is not :room(_) and not faults.is_empty() { return :invalid_design(faults) }
 
   imbalances = balance.imbalances(design, coverage.covered_nodes(design, piece))
   if not imbalances.is_empty() { return :unbalanced(imbalances) }

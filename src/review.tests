@@ -7,7 +7,8 @@ fn first_review() -> Review { Review { revision: 1, authors: Set.of(["ann"]) } }
 
 fn Review.try_piece(edit self, design: Design, text: Str, by: Str = "rita") -> Refusal? {
   piece = Piece.read(text) else panic("that isn't a piece")
-  @approve(design, piece, Approval { by, revision: @revision, at: Moment.epoch() })
+  approval = Approval { by, revision: @revision, at: Moment.epoch() }
+  @approve(design, pieces.all_faults(design), piece, approval)
 }
 
 fn approved_flat() -> Review {
@@ -46,15 +47,15 @@ test "nobody approves their own work, or any revision but the latest" {
   var review = first_review()
   expect review.try_piece(flat(), "room:study", by: "ann") == :own_work
   stale = Approval { by: "rita", revision: each(0, 2), at: Moment.epoch() }
-  expect review.approve(flat(), :room("study"), stale) == :outdated
+  expect review.approve(flat(), [], :room("study"), stale) == :outdated
 }
 
 test "where several refusals apply, the first is given" {
   var review = approved_flat()
   stale = Approval { by: "ann", revision: 0, at: Moment.epoch() }
-  expect review.approve(flat(), :room("attic"), stale) == :own_work
-  expect review.approve(flat(), :room("attic"), Approval { ..stale, by: "rita" }) == :outdated
-  expect review.approve(flat(), :room("study"), Approval { ..stale, by: "rita" }) == :outdated
+  expect review.approve(flat(), [], :room("attic"), stale) == :own_work
+  expect review.approve(flat(), [], :room("attic"), Approval { ..stale, by: "rita" }) == :outdated
+  expect review.approve(flat(), [], :room("study"), Approval { ..stale, by: "rita" }) == :outdated
 }
 
 fn Review.standing(self) -> List<Text> { @approvals.keys().map(piece => "{piece}") }
@@ -103,6 +104,7 @@ fn Review.answer(edit self, design: Design, piece: Str) -> Answer {
     none => :approved
     some(:no_such_piece) => :no_such_piece
     some(:already_approved) => :already_approved
+    some(:invalid_design(_)) => :invalid_design
     some(:unbalanced(found)) => :unbalanced(found)
     some(:waiting_for(missing)) => :waiting_for(missing.map(lower => "{lower}").sorted())
     some(:own_work | :outdated) => panic("Rita revises nothing, and names the latest revision")
@@ -123,7 +125,7 @@ fn expect_true_withdrawals(listed: [Withdrawal], was: Model, now: Model, causes:
 }
 
 fn revise_both(edit review: Review, edit model: Model, next: Design) {
-  is_accepted = next.faults().is_empty() and pieces.circular_branches(next).is_empty()
+  is_accepted = pieces.all_faults(next).is_empty()
   expect is_accepted == Model { design: next }.is_valid()
   if not is_accepted { return }
 

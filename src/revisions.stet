@@ -108,11 +108,12 @@ fn check_and_save(
   current = state.latest_design(id, project)
   next = Design { tolerance: current.tolerance, nodes, airflows }
   faults = pieces.all_faults(next)
-  if not faults.is_empty() {
-    return http.json(422, json.encode(Invalid { message: "the design has faults", faults }))
-  }
-
+  if not faults.is_empty() { return invalid_design(faults) }
   save(edit state, tx, id, project, current, next, source_authors)
+}
+
+pub fn invalid_design(take faults: List<Fault>) -> Response {
+  http.json(422, json.encode(Invalid { message: "the design has faults", faults }))
 }
 
 pub fn outdated() -> error.Error {

@@ -6,7 +6,7 @@ import server/saved_state { Tx }
 import server/store
 import ./board { Board }
 import ./coverage { covers }
-import ./design { Design }
+import ./design { Design, Fault }
 import ./pieces { Piece, builds_on }
 import ./review { Approval, Review, Withdrawal, is_affected, is_changed }
 
@@ -66,6 +66,8 @@ pub data Decision {
 // The last notice that an installer has acknowledged, and when they did.
 pub data Mark { through: Int, at: Moment }
 
+pub data KnownFaults { revision: Int, faults: List<Fault> }
+
 // A project's history only grows, so it's kept on disk.
 pub type State {
   pub users: store.Table<Text, User, store.InMemory, UserIndexes> = store.Table(),  // by name
@@ -81,6 +83,9 @@ pub type State {
   pub decisions: store.Table<(Text, Int), Decision, store.OnDisk> = store.Table(),
 
   pub board: Board = Board(),
+
+  // By project. This cache isn't saved, since a later build may know of more kinds of fault.
+  pub known_faults: store.Table<Text, KnownFaults, store.Unsaved> = store.Table(),
 }
 
 pub State is store.Tables
@@ -105,6 +110,28 @@ pub fn State.read_through(self, id: Str, name: Str) -> Int {
 
 pub fn State.latest_design(self, id: Str, project: Project) -> Design {
   @designs.get((id, project.review.revision)) else panic("every revision has a design")
+}
+
+// `design` is that of this revision. Finding the faults of a large one is too slow to repeat for
+// each approval.
+pub fn State.faults_of(edit self, id: Str, revision: Int, design: Design) -> List<Fault> {
+  if @known_faults.get(id) is some(known) and known.revision == revision { return known.faults }
+  faults = pieces.all_faults(design)
+  @known_faults.put(id, KnownFaults { revision, faults })
+  faults
+}
+
+// Each start begins with an empty cache, so this holds whatever was saved.
+spec fn State.knows_true_faults(self) -> Bool {
+  every id: Text {
+    if @known_faults.row(id) is some(known) {
+      @designs.row((id, known.revision)) is some(design) and are_faults_of(known.faults, design)
+    }
+  }
+}
+
+spec fn are_faults_of(faults: [Fault], design: Design) -> Bool {
+  if pieces.all_faults(design) returns found { faults == found }
 }
 
 // Whether the user had worked on the project's design by revision `last`. Revision 0 is nobody's.
@@ -220,8 +247,7 @@ spec fn approves_nothing_faulty(before: State, after: State) -> Bool {
         and now.review.approvals.get(piece) is some(approval)
         and not (before.projects.row(id) is some(was)
           and was.review.approvals.get(piece) == approval) {
-      after.designs.row((id, now.review.revision)) is some(design)
-        and pieces.all_faults(design).is_empty()
+      after.designs.row((id, now.review.revision)) is some(design) and are_faults_of([], design)
     }
   }
 }
@@ -252,7 +278,17 @@ pub State is saved_state.Stored {
 
   fn rules(before: State, after: State, edit tx: Tx) {
     // A new table won't compile until it's listed here.
-    State { users, projects, roles, marks, revisions, designs, decisions, board: _ } = after
+    State {
+      users,
+      projects,
+      roles,
+      marks,
+      revisions,
+      designs,
+      decisions,
+      board: _,
+      known_faults: _,
+    } = after
 
     // Work is credited by name, so a name has to mean the same person for good.
     users_stay = users.all_changes(before.users, (_, _, user) => user is not none)
@@ -408,7 +444,8 @@ pub State is saved_state.Stored {
       proved require if before.is_sound() { after.is_sound() }
       proved require withdraws_exactly(before, after)
       proved require rejects_exactly(before, after)
-      proved require approves_nothing_faulty(before, after)
+      proved require if before.knows_true_faults() { after.knows_true_faults() }
+      proved require if before.knows_true_faults() { approves_nothing_faulty(before, after) }
       proved require revises_one_project(before, after)
       proved require if before.is_sound() { gives_true_causes(before, after) }
     }

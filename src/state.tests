@@ -31,7 +31,7 @@ fn store(edit state: State, new: Decision) {
 fn add_approval(edit state: State, room: Name, by: Str) {
   approval = Approval { by, revision: 1, at: Moment.epoch() }
   edit_review(edit state, review => {
-    expect review.approve(flat(), :room(room), approval) is none
+    expect review.approve(flat(), [], :room(room), approval) is none
   })
 }
 
