@@ -324,8 +324,8 @@ test "an approval that races with a change is refused or withdrawn" {
   })
 }
 
-fn Team.reject(self, piece: Str, revision: Int) -> Reply {
-  body = json.object().put("piece", piece).put("revision", revision).put("comment", "too noisy")
+fn Team.reject(self, piece: Str, revision: Int, comment: Str = "too noisy") -> Reply {
+  body = json.object().put("piece", piece).put("revision", revision).put("comment", comment)
   @reviewer.post("{@path}/rejections", body.finish())
 }
 
@@ -406,7 +406,7 @@ test "the overview shows what each piece builds on, and which are approved" {
     _ = team.submit(flat_with_flow("study-vent", 1), 1)
     overview = team.reviewer.get("{team.path}/pieces")
     expect overview.json_at("pieces.branch:trunk")
-      == `{"approval":null,"builds_on":["branch:east","branch:west"]}`
+      == `{"approval":null,"rejection":null,"builds_on":["branch:east","branch:west"]}`
     expect overview.text_at("pieces.branch:east.approval.by") == "flat-reviewer"
     expect overview.text_at("imbalances.0.node") == "study"
   })
@@ -945,6 +945,82 @@ test "when copies and a revision start from the same one, only one is saved" {
     saved = decoded<Airflows>(b.reviewer.get("{b.path}/revisions/1"), "airflows")
     for i, design in [flat(), noted_flat(30, 25), noted_flat(30, 30)] {
       expect (saved == design.airflows) == (statuses[i] == 201)
+    }
+  })
+}
+
+// The JSON of each piece's `rejection` in the overview, leaving out those that are null.
+fn Team.rejections(self) -> Map<Text, Text> {
+  overview = @reviewer.get("{@path}/pieces")
+  pieces = decoded<Map<Text, json.RawJson>>(overview, "pieces").keys()
+  Map
+    .of(pieces, piece => (piece, overview.json_at("pieces.{piece}.rejection")))
+    .filter((_, rejection) => rejection != "null")
+}
+
+// What the overview should show of the rejection that got this reply.
+fn rejection_json(by: Str, revision: Int, comment: Str, reply: Reply) -> Text {
+  json.object()
+    .put("by", by)
+    .put("revision", revision)
+    .put("at", reply.text_at("at"))
+    .put("comment", comment)
+    .finish()
+}
+
+test "the overview shows a piece's newest rejection, until it's approved" {
+  with_server(() => {
+    team = new_team()
+    rob = Team { ..team, reviewer: new_member(team.path, "rob", "reviewer") }
+    _ = team.submit(noted_flat(30, 30), 0)
+    expect team.rejections().is_empty()
+
+    _ = team.reject("room:bathroom", 1, "unsafe")
+    wait(1s)
+    newest = rejection_json("rob", 1, "too loud", rob.reject("room:bathroom", 1, "too loud"))
+    expect team.rejections() == Map.of_pairs([("room:bathroom", newest)])
+    kill()
+    start([])
+    expect team.rejections() == Map.of_pairs([("room:bathroom", newest)])
+
+    team.approve_all(["room:bathroom"], 1)
+    expect team.rejections().is_empty()
+    expect team.submit(small_flat(30), 1).json_at("withdrawn") == `["room:bathroom"]`
+    expect team.rejections().is_empty()
+  })
+}
+
+test "a rejection stays with its own piece and project, even if the piece goes and comes back" {
+  with_server(() => {
+    (team, other) = (team_with_small_flat(), new_team("other"))
+    shown = rejection_json("flat-reviewer", 1, "too noisy", team.reject("room:bedroom", 1))
+    expect team.standing() == ["room:bathroom"]
+    expect team.rejections() == Map.of_pairs([("room:bedroom", shown)])
+
+    expect team.copy_from(team.id(), 0, based_on: 1).status() == 201
+    expect team.copy_from(team.id(), 1, based_on: 2).status() == 201
+    expect team.rejections() == Map.of_pairs([("room:bedroom", shown)])
+
+    set_role(team.path, "other-engineer", "engineer")
+    expect other.copy_from(team.id(), 3, based_on: 0).status() == 201
+    expect other.rejections().is_empty()
+  })
+}
+
+test "when an approval and rejections race, the overview agrees with the last of them" {
+  with_server(() => {
+    team = new_team()
+    _ = team.submit(flat(), 0)
+    replies = simulate(only: [], () => tasks.map_index(3, i => {
+      if i == 0 { team.approve("room:study", 1) } else { team.reject("room:study", 1, "no {i}") }
+    }))
+
+    last = replies.find_max_by(reply => reply.int_at("number")) else panic("there are three")
+    if last == 0 {
+      expect team.rejections().is_empty()
+    } else {
+      shown = rejection_json("flat-reviewer", 1, "no {last}", replies[last])
+      expect team.rejections() == Map.of_pairs([("room:study", shown)])
     }
   })
 }

@@ -154,3 +154,21 @@ with serving("before-kinds.zip") as restart:
     assert refused(rita, approvals, piece="system", revision=1) == (422, invalid)
     post(rita, f"{project}/rejections", piece="branch:riser", revision=1, comment="wrong duct")
     assert refused(rita, approvals, piece="branch:riser", revision=1) == (422, invalid)
+
+# Commit e3e1aca didn't show rejections in the overview, and took one with no reason. In one flat, two
+# reviewers rejected the bathroom. In another, both rooms were rejected with the comment " ", and then
+# the bathroom was approved.
+with serving("before-reasons.zip") as restart:
+    for _ in range(2):
+        for name, piece, number, by, comment in [
+            ("Rejected twice", "room:bathroom", 2, "rob", "too loud"),
+            ("No reason", "room:bedroom", 1, "rita", " "),
+        ]:
+            project = project_named(name)
+            decision = call(ADMIN, f"{project}/decisions")["items"][number - 1]
+            assert decision["comment"] == comment
+            pieces = call(ADMIN, f"{project}/pieces")["pieces"]
+            shown = {"by": by, "revision": 1, "at": decision["at"], "comment": comment}
+            assert pieces.pop(piece)["rejection"] == shown
+            assert [each["rejection"] for each in pieces.values()] == [None] * 3
+        restart()
