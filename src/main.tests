@@ -1194,8 +1194,14 @@ type Action =
 
 type Actions = List<Action> where it.size <= 12
 
-// `designs` has each revision that the server should have kept.
-data Expected { model: Model, designs: List<Design>, site: Site = Site {} }
+// `designs` has each revision that the server should have kept. `rejections` has the JSON of each
+// piece's newest one, until the piece is approved, whether or not it's still in the design.
+data Expected {
+  model: Model,
+  designs: List<Design>,
+  site: Site = Site {},
+  rejections: Map<Text, Text> = Map(),
+}
 
 fn Expected.revision(self) -> Int { @designs.size - 1 }
 
@@ -1249,6 +1255,7 @@ fn Team.expect_answer(self, edit expected: Expected, piece: Str) {
   match expected.model.approve(piece) {
     :approved => {
       expected.observe(was)
+      expected.rejections.swap_remove(piece)
       expect reply.status() == 201 and reply.text_at("piece") == piece
     }
     :no_such_piece => {
@@ -1282,6 +1289,8 @@ fn Team.expect_overview(self, expected: Expected) {
   (overview, model) = (@reviewer.get("{@path}/pieces"), expected.model)
   expect overview.int_at("revision") == expected.revision()
   expect overview.json_at("imbalances") == json.encode(model.imbalances("system"))
+
+  expect @rejections() == expected.rejections.filter((piece, _) => model.pieces().has(piece))
 
   statuses = decoded<Map<Text, Status>>(overview, "pieces")
   expect statuses.keys().sorted() == model.pieces().sorted()
@@ -1365,8 +1374,13 @@ test "the whole server agrees with the slow model" (building: Building, actions:
         :approve_each => for piece in pieces { team.expect_answer(edit expected, piece) }
         :reject(at) => {
           piece = picked(pieces + ["room:attic"], at)
-          expect team.reject(piece, expected.revision()).status()
-            == if pieces.has(piece) { 201 } else { 404 }
+          reply = team.reject(piece, expected.revision(), "reason {at}")
+          expect reply.status() == if pieces.has(piece) { 201 } else { 404 }
+          if pieces.has(piece) {
+            expected.rejections[piece] =
+              rejection_json("flat-reviewer", expected.revision(), "reason {at}", reply)
+          }
+
           was = copy expected.model
           expected.model.reject(piece)
           expected.observe(was)
