@@ -27,6 +27,9 @@
 12. Copying from another project changes nothing in that project, and a later revision of either
     never changes the other's design.
 13. No branch or system gets a new approval while the latest design has a fault.
+14. `…/pieces` shows a piece's rejection exactly when the history has one of it with no later approval
+    of it, and then shows the newest.
+15. A refused request changes nothing.
 
 ## Other rules
 - A project starts at revision 0, which is empty and has nothing to approve.
@@ -44,7 +47,6 @@
 - A change of tolerance is a revision too, so it outdates the one before. It withdraws every
   approval, even if the tolerance is wider.
 - A decision has to name the project's latest revision, even if only another part has changed.
-- A refused request isn't a decision, and isn't stored.
 - A difference of exactly the tolerance passes. A room with no airflows balances.
 - Notes are inputs, since installers read them. The order of nodes and airflows isn't one.
 - A transfer is an input of both its rooms, but neither room builds on the other.

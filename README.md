@@ -48,7 +48,8 @@ The bedroom is approved, and the bathroom gets 409:
 The first start on data from before there were notices works them out from each project's history,
 before it prints "ready", and needs room on the disk to save them. An older build refuses the data
 after that, so take a copy first if you may have to go back. A build from before `…/copies` refuses
-the data once a design has been copied.
+the data once a design has been copied. The first start on data from before `…/pieces` showed
+rejections reads every decision once, to index them.
 
 ## Designs
 
@@ -90,7 +91,7 @@ Each needs `Authorization: Bearer TOKEN`, apart from `GET /healthz`. Here `…` 
 | `POST …/copies` | engineer | `{based_on, project, revision}`. It saves the nodes and airflows of that project's revision, and replies as `POST …/revisions` does |
 | `POST …/approvals` | reviewer | `{piece, revision}`, and an optional `comment` |
 | `POST …/rejections` | reviewer | `{piece, revision, comment}` |
-| `GET …/pieces` | engineer, reviewer | Each piece's approval and what it builds on, and all imbalances |
+| `GET …/pieces` | engineer, reviewer | Each piece's `approval`, `rejection` and what it builds on, and all imbalances |
 | `GET …/revisions`, `…/revisions/:number` | engineer, reviewer | Who saved each and when, or one whole design |
 | `GET …/decisions` | engineer, reviewer | Every approval, rejection and withdrawal, oldest first |
 | `GET …/changes?piece=PIECE` | engineer, reviewer | `{piece, approved_on, revision, changes}`, or 404 `never_approved` |
@@ -107,6 +108,10 @@ An approval is refused with the first of these that applies: 403 `wrong_role`, 4
 409 `outdated_revision`, 404 `no_such_piece`, 409 `already_approved`, 422 `invalid_design`,
 409 `unbalanced` and 409 `waiting_for_approvals`. A design whose parts don't fit together gets 422,
 with its `faults`. If an earlier build saved one, so does approving its branches or its system.
+
+A piece's `rejection` is the `{by, revision, at, comment}` of its newest one, or null if it has none or
+has been approved since. No revision clears it, even if the piece goes and comes back. A piece that
+was only withdrawn along with a rejected one doesn't get it.
 
 ## Copies
 
@@ -223,7 +228,7 @@ without the hidden work, and compare all that an installer or an outsider is sen
 long a reply takes.
 
 **Only tested:** finding a design's faults, surviving a crash or a full disk, signing in, paging,
-unread notices, the list of marks, the notices of older projects, and the largest design.
+the rejections in `…/pieces`, unread notices, the list of marks, the notices of older projects, and the largest design.
 The proofs go by each airflow's kind to say what a branch builds on, and refusing a wrong kind is
 only tested. The slow model starts from a flat, an office or nothing, and adds, removes, converts and
 annotates nodes and airflows. It also copies earlier revisions, and another project's.

@@ -63,6 +63,22 @@ pub data Decision {
   built_on: Piece? = none,
 }
 
+// By project and piece. The store works these out for decisions that are already saved.
+pub data DecisionIndexes {
+  approvals: store.Index<(Text, Text)>,
+  rejections: store.Index<(Text, Text)>,
+}
+
+DecisionIndexes is store.Indexes<(Text, Int), Decision> {
+  fn add_keys(edit self, key: (Text, Int), decision: Decision) {
+    match decision.verdict {
+      :approved => @approvals.add((key.0, "{decision.piece}"))
+      :rejected => @rejections.add((key.0, "{decision.piece}"))
+      :withdrawn => {}
+    }
+  }
+}
+
 // The last notice that an installer has acknowledged, and when they did.
 pub data Mark { through: Int, at: Moment }
 
@@ -80,7 +96,7 @@ pub type State {
   // By project and number.
   pub revisions: store.Table<(Text, Int), Revision, store.OnDisk> = store.Table(),
   pub designs: store.Table<(Text, Int), Design, store.OnDisk> = store.Table(),
-  pub decisions: store.Table<(Text, Int), Decision, store.OnDisk> = store.Table(),
+  pub decisions: store.Table<(Text, Int), Decision, store.OnDisk, DecisionIndexes> = store.Table(),
 
   pub board: Board = Board(),
 
@@ -132,6 +148,22 @@ spec fn State.knows_true_faults(self) -> Bool {
 
 spec fn are_faults_of(faults: [Fault], design: Design) -> Bool {
   if pieces.all_faults(design) returns found { faults == found }
+}
+
+// Returns each piece's newest rejection, unless the piece has been approved since. Going backward
+// finds that one first, and the piece's older ones are skipped, so a long history costs no more.
+pub fn State.open_rejections(self, id: Str) -> Map<Piece, Decision> {
+  var open = Map<Piece, Decision>(), done: (Text, Text)? = none
+  while @decisions.all_by(it => it.rejections).under(id).before(done).reversed().first()
+      is some(row) {
+    rejection = row.value()
+    key = (id, "{rejection.piece}")
+    approvals_since = @decisions.all_with_key(it => it.approvals, key).after(row.key())
+    if approvals_since.first() is none { open[rejection.piece] = rejection }
+    done = key
+  }
+
+  open
 }
 
 // Whether the user had worked on the project's design by revision `last`. Revision 0 is nobody's.

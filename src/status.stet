@@ -11,7 +11,7 @@ import ./design { Airflows, Design, Name, Nodes }
 import ./inputs { Change }
 import ./pieces { Piece, piece_at }
 import ./review { Approval, Review }
-import ./state { database, State }
+import ./state { database, Decision, State }
 
 pub fn add_routes(edit router: http.Router<Text>) {
   router.read("GET /projects/:id/pieces", show_pieces)
@@ -19,7 +19,9 @@ pub fn add_routes(edit router: http.Router<Text>) {
   router.read("GET /projects/:id/approved", show_approved)
 }
 
-pub data PieceStatus { approval: Approval?, builds_on: List<Piece> = [] }
+pub data Rejection is Json { by: Text, revision: Int, at: Moment, comment: Text? }
+
+pub data PieceStatus { approval: Approval?, rejection: Rejection?, builds_on: List<Piece> = [] }
 PieceStatus is Json { writes_null = true }
 
 pub data Overview is Json {
@@ -35,8 +37,14 @@ fn show_pieces(caller: SignedIn<Text>, request: Request, id: Str) -> Overview {
 pub fn overview(state: State, person: Person, id: Str) -> Overview {
   project = access.project(state, person, id, :read_work)
   design = state.latest_design(id, project)
+  rejections = state.open_rejections(id)
   var statuses = Map.of(pieces.pieces_of(design).keys(), piece => {
-    (piece, PieceStatus { approval: project.review.approvals.get(piece) })
+    rejection = rejections.get(piece).map(decision => {
+      Decision { by, revision, at, comment, .. } = decision
+      Rejection { by, revision, at, comment }
+    })
+
+    (piece, PieceStatus { approval: project.review.approvals.get(piece), rejection })
   })
 
   for (upper, lower) in pieces.dependencies(design) { statuses[upper].builds_on.push(lower) }

@@ -1,5 +1,5 @@
 import ./samples
-import ./state { Decision, Project, Verdict }
+import ./state { Project, Verdict }
 
 // Some of these names begin with another. Only the first four are in the design.
 const some_pieces: List<Piece> = [:room("a"), :room("ab"), :branch("a"), :system, :room("a-gone")]

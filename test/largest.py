@@ -143,6 +143,8 @@ def main(count):
         assert "revision" not in call(installer, "GET", project, 200)
         rejection = {"piece": "room:" + name("room", ROOMS - 1), "revision": 2, "comment": "c" * 2000}
         call(reviewer, "POST", f"{project}/rejections", 201, rejection)
+        pieces = call(reviewer, "GET", f"{project}/pieces", 200)["pieces"]
+        assert [piece for piece in pieces if pieces[piece]["rejection"]] == [rejection["piece"]]
         widened = call(ADMIN, "PUT", f"{project}/tolerance", 201, {"tolerance": 1})
         assert len(widened["withdrawn"]) == count - 1
 
