@@ -1007,6 +1007,28 @@ test "a rejection stays with its own piece and project, even if the piece goes a
   })
 }
 
+test "a rejection whose comment is only white space is refused, as an empty one is" {
+  with_server(() => {
+    team = new_team()
+    _ = team.submit(noted_flat(30, 30), 0)
+    team.approve_all(["room:bedroom"], 1)
+    reads = team.every_read()
+    for comment in ["", " ", "\t\n", "\u{a0}", "\u{3000}"] {
+      refusal = team.reject("room:bedroom", 1, comment)
+      expect refusal.status() == 400 and refusal.text_at("field") == "comment"
+    }
+
+    expect team.every_read() == reads and team.standing() == ["room:bedroom"]
+
+    expect team.reject("room:bedroom", 1, " too loud ").status() == 201
+    approval = `{"piece":"room:bedroom","revision":1,"comment":" "}`
+    expect team.reviewer.post("{team.path}/approvals", approval).status() == 201
+    history = team.engineer.get("{team.path}/decisions")
+    expect history.text_at("items.1.comment") == " too loud "
+    expect history.text_at("items.3.comment") == " "
+  })
+}
+
 test "when an approval and rejections race, the overview agrees with the last of them" {
   with_server(() => {
     team = new_team()
