@@ -1029,6 +1029,22 @@ test "a rejection whose comment is only white space is refused, as an empty one 
   })
 }
 
+// This is Unicode's White_Space. The characters next to those, and invisible ones, aren't in it.
+const white_space = "\t\n\u{b}\u{c}\r \u{85}\u{a0}\u{1680}\u{2000}\u{2001}\u{2002}\u{2003}\u{2004}"
+  + "\u{2005}\u{2006}\u{2007}\u{2008}\u{2009}\u{200a}\u{2028}\u{2029}\u{202f}\u{205f}\u{3000}"
+
+test "a rejection's comment is kept as it was sent, if it has anything but white space" {
+  with_server(() => {
+    team = new_team()
+    _ = team.submit(flat(), 0)
+    expect team.reject("system", 1, white_space).status() == 400
+    for other in "x\u{0}\u{8}\u{e}\u{1f}\u{84}\u{ad}\u{180e}\u{200b}\u{2060}\u{3001}\u{feff}".chars {
+      comment = "{white_space}{other}{white_space}"
+      expect team.reject("system", 1, comment).text_at("comment") == comment
+    }
+  })
+}
+
 test "when an approval and rejections race, the overview agrees with the last of them" {
   with_server(() => {
     team = new_team()

@@ -413,6 +413,14 @@ pub State is saved_state.Stored {
     kept_by_reviewers = tx.keeps_rule("only a project's reviewers approve or reject", by_reviewers)
     proved require kept_by_reviewers
 
+    explained = decisions.all_changes(before.decisions, (_, _, decision) => {
+      decision?.verdict != :rejected
+        or (decision?.comment is some(comment) and comment.chars.any(c => not c.is_space()))
+    })
+
+    kept_explained = tx.keeps_rule("a rejection gives a reason", explained)
+    proved require kept_explained
+
     by_engineers = designs.all_changes(before.designs, ((id, number), _, design) => {
       if before.roles.get((id, tx.user_id)) == :engineer { return true }
       now = design else return true

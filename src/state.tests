@@ -19,7 +19,7 @@ fn start() -> State {
 }
 
 fn decision(verdict: Verdict, room: Name = "study", by: Str = "rita") -> Decision {
-  Decision { piece: :room(room), verdict, revision: 1, by, at: Moment.epoch() }
+  Decision { piece: :room(room), verdict, revision: 1, by, at: Moment.epoch(), comment: "why" }
 }
 
 fn store(edit state: State, new: Decision) {
@@ -153,6 +153,12 @@ test "a decision can't be misnumbered, backdated or put in someone else's name" 
   ] {
     expect broken_by("rita", state => store(edit state, false_one)) == rule
   }
+}
+
+test "a rejection can't be stored without a reason" {
+  comment: Comment? = each(none, some(" "), some("\n\u{3000}"))
+  expect broken_by("rita", state => store(edit state, Decision { ..decision(:rejected), comment }))
+    == "a rejection gives a reason"
 }
 
 test "a decision that changed nothing can't be stored" {
