@@ -55,6 +55,8 @@
 - A design that was saved before its fault was refused stays, and its tolerance can be changed. Its
   rooms can be approved and any piece rejected, but a copy of it gets 422.
 - A withdrawn approval never comes back by itself, even if the change is undone.
+- A rejection's comment is kept exactly as it's sent. A zero-width character isn't white space, so one
+  alone counts as a reason. A blank comment that an earlier build saved is shown as it is.
 - A rejection withdraws the piece's approval and those built on it. It doesn't stop a later approval.
 - An approval stands after its reviewer leaves the project or takes another role.
 - `…/approved` lists nodes and airflows by name, since the design's own order would give unapproved

@@ -90,7 +90,7 @@ Each needs `Authorization: Bearer TOKEN`, apart from `GET /healthz`. Here `…` 
 | `POST …/revisions` | engineer | `{based_on, nodes, airflows}`, the whole design. The reply has its `revision`, what was `withdrawn`, and its `imbalances` |
 | `POST …/copies` | engineer | `{based_on, project, revision}`. It saves the nodes and airflows of that project's revision, and replies as `POST …/revisions` does |
 | `POST …/approvals` | reviewer | `{piece, revision}`, and an optional `comment` |
-| `POST …/rejections` | reviewer | `{piece, revision, comment}` |
+| `POST …/rejections` | reviewer | `{piece, revision, comment}`. The comment can't be only white space, as Unicode defines it |
 | `GET …/pieces` | engineer, reviewer | Each piece's `approval`, `rejection` and what it builds on, and all imbalances |
 | `GET …/revisions`, `…/revisions/:number` | engineer, reviewer | Who saved each and when, or one whole design |
 | `GET …/decisions` | engineer, reviewer | Every approval, rejection and withdrawal, oldest first |
@@ -171,6 +171,7 @@ and changes, so go by `next`.
 - Every approval is given on the latest revision. That a request which names an older one is refused,
   and not taken to mean the latest, is only tested.
 - Only a project's reviewers approve or reject, and only its engineers change nodes and airflows.
+- A new rejection has a comment that isn't only white space.
 - Only the administrator changes users and roles, adds a project or sets a tolerance. Only they and a
   project's engineers make a revision.
 - Each approval that's given or withdrawn is stored as one decision, in the same write, and none is

@@ -88,8 +88,10 @@ fn refuse(refusal: Refusal, tolerance: Flow) -> Response {
   }
 }
 
-// Unlike an approval, a rejection has to give a reason.
-data NewRejection is Json { piece: Piece, revision: Int, comment: Comment }
+// Unlike an approval, a rejection has to give a reason. `is_blank` would refuse zero-width
+// characters too, which Unicode doesn't count as white space.
+type Reason = Comment where it.chars.any(c => not c.is_space()), "can't be only white space"
+data NewRejection is Json { piece: Piece, revision: Int, comment: Reason }
 
 fn reject(caller: SignedIn<Text>, request: Request, id: Str, sent: NewRejection) -> Response {
   NewRejection { piece, revision, comment } = sent
