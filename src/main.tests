@@ -3,7 +3,10 @@ import json
 import tasks
 import server/access_test { Customer }
 import server/request_search
-import server/scenarios { Reply, TestClient, anonymous, as_user, kill, start, wait }
+import server/scenarios {
+  Reply, TestClient, anonymous, as_user, count_files_containing, kill, main_host, start,
+  start_command, wait,
+}
 import server/two_worlds
 import ./design { Airflows, Design, Flow, Name, Nodes, Room }
 import ./edits { Building, Edit, Pick, edited, picked }
@@ -44,6 +47,42 @@ test "only the administrator adds users, and their tokens outlast a crash" {
     expect admin().post("/users", `{"name":"ann"}`).text_at("error") == "name_taken"
     expect admin().post("/users", `{"name":"Administrator"}`).status() == 400
   })
+}
+
+fn signs_in_as_admin(token: Str) -> Bool {
+  anonymous()
+      .with_header("authorization", "Bearer {token}")
+      .post("/users/nobody/token", "")
+      .status()
+    == 404
+}
+
+// Runs the server with this ADMIN_TOKEN, and expects it to stop before it touches any data.
+fn expect_refused(token: Str) {
+  scenarios.run(main, autostart: false, settings: ["ADMIN_TOKEN={token}", "PORT=8090"], () => {
+    server = start_command("")
+    expect server.wait_for_exit(10s) == 2
+    expect server.stdout() == "" and server.stderr().contains("ADMIN_TOKEN")
+    expect not server.stderr().contains("6789")
+    expect main_host().edit_disk(disk => disk.files.is_empty() and not disk.is_folder("data"))
+  })
+}
+
+fn expect_accepted(token: Str) {
+  scenarios.run(main, settings: ["ADMIN_TOKEN={token}"], () => {
+    expect signs_in_as_admin(token) and not signs_in_as_admin("{token}x")
+    expect count_files_containing(token) == 0
+  })
+}
+
+test "the server doesn't start with an ADMIN_TOKEN that can't be sent, or is short" {
+  expect_refused(
+    each("0123456789abcdef\n", "0123456789abcdef ", " 0123456789abcdef", "0123456789abcde")
+  )
+}
+
+test "an ADMIN_TOKEN may have spaces inside it, or letters that aren't ASCII" {
+  expect_accepted(each("0123456789abcdef", "a passphrase with spaces in it", "éééééééééééééééé"))
 }
 
 test "a token stops working once it's replaced or revoked" {
