@@ -1,6 +1,7 @@
 // These tests run the real server on a simulated network, disk and clock.
 import json
 import tasks
+import unicode
 import server/access_test { Customer }
 import server/request_search
 import server/scenarios {
@@ -83,6 +84,26 @@ test "the server doesn't start with an ADMIN_TOKEN that can't be sent, or is sho
 
 test "an ADMIN_TOKEN may have spaces inside it, or letters that aren't ASCII" {
   expect_accepted(each("0123456789abcdef", "a passphrase with spaces in it", "éééééééééééééééé"))
+}
+
+// This tries every character of one byte, and the first of those with two.
+test "whatever ADMIN_TOKEN has in it, the server stops or the administrator can sign in" {
+  set_time_limit(5m)
+  odd = Char(u8(each(1..=0xa1)))
+  token = each("{odd}0123456789abcdef", "0123456789{odd}abcdef", "0123456789abcdef{odd}")
+  is_control = unicode.category(odd) is :control
+  if is_control or token.starts_with(" ") or token.ends_with(" ") {
+    expect_refused(token)
+  } else {
+    expect_accepted(token)
+  }
+}
+
+test "an ADMIN_TOKEN in hex or base64 signs in as it's written, or decoded" {
+  written = each("hex:30313233343536373839616263646566", "base64:MDEyMzQ1Njc4OWFiY2RlZg==")
+  scenarios.run(main, settings: ["ADMIN_TOKEN={written}"], () => {
+    expect signs_in_as_admin(written) and signs_in_as_admin("0123456789abcdef")
+  })
 }
 
 test "a token stops working once it's replaced or revoked" {
