@@ -67,6 +67,9 @@
 - `…/changes` and acknowledging check the caller's role first, so 403 and 404 come before 400.
 - A number in a body that's too large for 64 bits gets 400, even a `through`.
 - A user has one role in each project, and is never deleted. To an outsider, a project gives 404.
+- A file named `ADMIN_TOKEN` in the folder `STET_KEYS` (/run/secrets) comes before the variable, and may
+  end in one newline. A token that begins with `hex:` or `base64:` signs in as it's written or decoded,
+  and its size is the decoded one. The token is never printed or stored.
 - The administrator can't submit or approve, but issues every token, and so has to be trusted not to
   give one person two names.
 - A repeated write gets 409 `already_done`, and not its first reply, if that had a token or was very

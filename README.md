@@ -12,7 +12,9 @@ and installers get notices of when to stop and when to resume.
     tmp/main &
 
 It listens on `HOST`:`PORT` (127.0.0.1:8080), and keeps its data in the folder `DATA` (data).
-`ADMIN_TOKEN` has to be at least 16 bytes. Once it has printed "ready", in the same shell:
+`ADMIN_TOKEN` has to be 16 to 2,048 bytes of UTF-8, with no control character, such as a newline, and
+no space at either end. Otherwise the service exits with 2, before it touches any data. Once it has
+printed "ready", in the same shell:
 
     api() { curl -s -X "$2" "127.0.0.1:8080$3" -H "Authorization: Bearer $1" ${4:+--json "$4"}; }
     field() { python3 -c "import json, sys; print(json.load(sys.stdin)['$1'])"; }

@@ -5,7 +5,7 @@
 // - state has the stored data, and what every change to it has to keep true. board has its notices,
 //   and backlog posts those of projects that are older than notices.
 // - access says who may do what, and users, projects, revisions, decisions, status, notices and
-//   acknowledgements are the routes.
+//   acknowledgements are the routes. administrator reads and checks ADMIN_TOKEN.
 // - privacy proves that no GET gives a project away to an outsider, or its drafts to an installer.
 
 import cores
@@ -16,6 +16,7 @@ import server/http
 import server/saved_state
 import server/saved_state_disk
 import ./acknowledgements
+import ./administrator
 import ./backlog
 import ./decisions
 import ./notices
@@ -43,7 +44,7 @@ fn main() {
   system.private_file_modes()  // so that this machine's other users can't read what it saves
   host = settings.host("HOST") else "127.0.0.1"
   port = settings.port("PORT") else 8080
-  administrator = users.administrator_token()
+  administrator_keys = administrator.token_keys()
   http_config = http.Config {
     max_body: 65_536,
     // The largest design comes near the default limit, and would pass it on a slow machine.
@@ -60,7 +61,7 @@ fn main() {
         host,
         port,
         http_config,
-        request => users.sign_in(request, administrator),
+        request => users.sign_in(request, administrator_keys),
         http.coded_errors,
         add_routes,
         store: database.upkeep(),

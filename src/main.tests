@@ -61,11 +61,11 @@ fn signs_in_as_admin(token: Str) -> Bool {
 // Runs the server with this ADMIN_TOKEN, and expects it to stop before it touches any data.
 fn expect_refused(token: Str) {
   scenarios.run(main, autostart: false, settings: ["ADMIN_TOKEN={token}", "PORT=8090"], () => {
-    server = start_command("")
+    server = start_command("DATA=new")
     expect server.wait_for_exit(10s) == 2
     expect server.stdout() == "" and server.stderr().contains("ADMIN_TOKEN")
     expect not server.stderr().contains("6789")
-    expect main_host().edit_disk(disk => disk.files.is_empty() and not disk.is_folder("data"))
+    expect main_host().edit_disk(disk => disk.files.is_empty() and not disk.is_folder("new"))
   })
 }
 
@@ -104,6 +104,26 @@ test "an ADMIN_TOKEN in hex or base64 signs in as it's written, or decoded" {
   scenarios.run(main, settings: ["ADMIN_TOKEN={written}"], () => {
     expect signs_in_as_admin(written) and signs_in_as_admin("0123456789abcdef")
   })
+}
+
+test "a key file for ADMIN_TOKEN comes before the variable, and may end in a newline" {
+  (folder, setting) = each(("/run/secrets", "STET_KEYS="), ("keys", "STET_KEYS=keys"))
+  files: List<(Str, [u8])> = [("{folder}/ADMIN_TOKEN", "0123456789abcdef\n")]
+  scenarios.run(main, settings: ["ADMIN_TOKEN={admin_token}", setting], files: files, () => {
+    expect signs_in_as_admin("0123456789abcdef") and not signs_in_as_admin(admin_token)
+  })
+}
+
+test "an ADMIN_TOKEN that's empty, too long, badly encoded or not UTF-8 is refused" {
+  expect_refused(
+    each(
+      "",
+      "6789".repeat(512) + "x",
+      "hex:0123456789abcdef",
+      "hex:0123456789abcdef0123456789abcdeg",
+      system.decode_file_name(concat(["0123456789abcdef", [u8(0xff)]])),
+    )
+  )
 }
 
 test "a token stops working once it's replaced or revoked" {

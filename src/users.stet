@@ -2,8 +2,7 @@
 import codec
 import error
 import json { Json }
-import keys { Keys }
-import settings
+import keys
 import server/auth
 import server/http { Created, Reply, Request, Response, Staff }
 import server/verbs { Verbs }
@@ -15,21 +14,14 @@ pub fn add_routes(edit router: http.Router<Text>) {
   router.write("DELETE /users/:name/token", revoke_token)
 }
 
-pub fn administrator_token() -> keys.Key {
-  token = Keys.get("ADMIN_TOKEN") else fail settings.invalid("ADMIN_TOKEN", "is required")
-  if not keys.has_min_size(token, 16) {
-    fail settings.invalid("ADMIN_TOKEN", "must be at least 16 bytes")
+pub fn sign_in(request: http.SignInRequest, administrator_keys: [keys.Key]) -> auth.SignIn<Text> {
+  for key in administrator_keys {
+    verified = auth.verify_key("Administrator", request.bearer(), key) catch e {
+      return auth.key_unavailable(e)
+    }
+
+    if verified is not none { return auth.by_proof(verified, administrator_role) }
   }
-
-  token
-}
-
-pub fn sign_in(request: http.SignInRequest, administrator: keys.Key) -> auth.SignIn<Text> {
-  verified = auth.verify_key("Administrator", request.bearer(), administrator) catch e {
-    return auth.key_unavailable(e)
-  }
-
-  if verified is not none { return auth.by_proof(verified, administrator_role) }
 
   auth.by_hash(request.bearer(), hash => {
     (name, _) =
