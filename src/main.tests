@@ -759,6 +759,29 @@ test "only installers acknowledge, and they can't read changes or marks" {
   })
 }
 
+// Only someone who may read changes is told what's wrong with their query.
+fn expect_role_before_query(team: Team, outsider: TestClient, query: Str) {
+  path = "{team.path}/changes?{query}"
+  expect anonymous().get(path).status() == 401
+  expect refusal_in(team.installer.get(path)) == "403 wrong_role"
+  for hidden in [path, "/projects/none/changes?{query}"] {
+    refusal = outsider.get(hidden)
+    expect refusal.status() == 404 and refusal.body == outsider.get("/projects/none").body
+  }
+}
+
+test "a bad query for changes is refused for the caller's role first" {
+  with_server(() => {
+    (team, outsider) = (team_with_small_flat(), new_user("outsider"))
+    for query in ["piece=room:50%", "piece=%ff", "piece=system&piece=system", "piece=nonsense"] {
+      expect_role_before_query(team, outsider, query)
+      for reader in [team.reviewer, team.engineer, admin()] {
+        expect reader.get("{team.path}/changes?{query}").status() == 400
+      }
+    }
+  })
+}
+
 fn Team.id(self) -> Text { @path.trim_prefix("/projects/") }
 
 fn Team.copy_from(self, source: Str, revision: Int, based_on: Int) -> Reply {
