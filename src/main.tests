@@ -782,6 +782,38 @@ test "a bad query for changes is refused for the caller's role first" {
   })
 }
 
+const scraps: List<Text> = [
+  "piece=",
+  "system",
+  "room:",
+  "&",
+  "=",
+  "%",
+  "%ff",
+  "%00",
+  "+",
+  "[",
+  "\{",
+  "x",
+]
+
+type Scraps = List<Pick> where it.size <= 6
+
+test "a route that checks the role first does so whatever is sent" (query: Scraps, body: Scraps) {
+  with_server(() => {
+    (team, outsider) = (new_team(), new_user("outsider"))
+    for prefix in ["", "piece=", "piece=system&"] {
+      sent = prefix + query.map(at => scraps[at]).join("")
+      expect_role_before_query(team, outsider, sent)
+      for route in ["revisions", "acknowledgements"] {
+        (path, junk) = ("{team.path}/{route}?{sent}", body.map(at => scraps[at]).join(""))
+        expect refusal_in(team.reviewer.post(path, junk)) == "403 wrong_role"
+        expect outsider.post(path, junk).body == outsider.get("/projects/none").body
+      }
+    }
+  })
+}
+
 fn Team.id(self) -> Text { @path.trim_prefix("/projects/") }
 
 fn Team.copy_from(self, source: Str, revision: Int, based_on: Int) -> Reply {
