@@ -64,7 +64,8 @@
 - Notices and changes are sorted by their text's bytes, so `room:Z` comes before `room:a`.
 - A piece that comes back after `removed`, and is approved, gets `resume`.
 - `?unread=true` goes by the caller's mark whatever their role is now. It's 0 if they never had one.
-- `…/changes` and acknowledging check the caller's role first, so 403 and 404 come before 400.
+- `…/changes` and acknowledging check the caller's role first, so 403 and 404 come before 400. A
+  list's query, such as its `limit`, is checked before the role, and so is a decision's body.
 - A number in a body that's too large for 64 bits gets 400, even a `through`.
 - A user has one role in each project, and is never deleted. To an outsider, a project gives 404.
 - A file named `ADMIN_TOKEN` in the folder `STET_KEYS` (/run/secrets) comes before the variable, and may

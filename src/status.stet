@@ -56,7 +56,6 @@ pub fn overview(state: State, person: Person, id: Str) -> Overview {
   }
 }
 
-// The piece is read later, so that a caller who may not ask is told that first.
 data PieceQuery is http.Query { piece: Text = "" }
 
 pub data Comparison is Json { piece: Piece, approved_on: Int, revision: Int, changes: List<Change> }
@@ -65,9 +64,12 @@ fn show_changes(
   caller: SignedIn<Text>,
   request: Request,
   id: Str,
-  query: PieceQuery,
+  query: http.Later<PieceQuery>,
 ) -> Comparison {
-  database.read(request, state => comparison(state, access.reader(caller), id, query.piece))
+  // A caller who may not ask is told that, whatever they've sent.
+  _ = access.project(database.state(), access.reader(caller), id, :read_work)
+  asked = query.read().piece
+  database.read(request, state => comparison(state, access.reader(caller), id, asked))
 }
 
 pub fn comparison(state: State, person: Person, id: Str, asked: Str) -> Comparison {
