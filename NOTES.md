@@ -1,8 +1,9 @@
 # Notes
 
 ## Open questions
-- **May someone approve a copy of a design that they worked on in another project?** The ticket for
-  copies names only the caller, but rule 4 outranks it. So here they get 403 `own_work`.
+- **Should the lists check the role before their query, as `…/changes` does?** An installer or an
+  outsider who sends `…/decisions?limit=0` gets 400, which gives nothing away. No ticket has asked for
+  403 and 404 first there, so they answer as they always have.
 
 ## Rules that must always hold
 1. Nothing is approved unless air in matches air out, within the project's tolerance, at every
@@ -65,12 +66,12 @@
 - A piece that comes back after `removed`, and is approved, gets `resume`.
 - `?unread=true` goes by the caller's mark whatever their role is now. It's 0 if they never had one.
 - `…/changes` and acknowledging check the caller's role first, so 403 and 404 come before 400. A
-  list's query, such as its `limit`, is checked before the role, and so is a decision's body.
+  list's query and a decision's body are checked before the role.
 - A number in a body that's too large for 64 bits gets 400, even a `through`.
 - A user has one role in each project, and is never deleted. To an outsider, a project gives 404.
 - A file named `ADMIN_TOKEN` in the folder `STET_KEYS` (/run/secrets) comes before the variable, and may
   end in one newline. A token that begins with `hex:` or `base64:` signs in as it's written or decoded,
-  and its size is the decoded one. The token is never printed or stored.
+  and its size is the decoded one. A set of keys is refused. The token is never printed or stored.
 - The administrator can't submit or approve, but issues every token, and so has to be trusted not to
   give one person two names.
 - A repeated write gets 409 `already_done`, and not its first reply, if that had a token or was very

@@ -158,6 +158,12 @@ and changes, so go by `next`.
   of what a branch covers. So a heat recovery unit is best drawn as two fans.
 - An approval that an earlier build gave to a branch or system of a faulty design still stands, though
   it may leave rooms out. It goes only as any other does, by a change or a rejection.
+- A design that's sent again by hand carries no authors, even if it's then copied with no change.
+- A mistaken copy bars its authors from approving in that project for good.
+- Whoever may read a draft may copy it into a project where they're an engineer.
+- Each copy takes as much disk as a submitted design.
+- A journal that's cut short after a crash loses its last writes, with only a warning.
+- A `from` that no page gave may get the first page.
 
 ## What's proved, and what isn't
 
@@ -194,7 +200,7 @@ values, and turns its answer into the right JSON, is only tested:
 - A piece that meets the conditions is always approved. Otherwise the refusal is the first that
   applies, from `own_work` on, in the order above. One for imbalance lists every covered node that's
   out, and no other, with its true figures. `waiting_for` has just the unapproved pieces that it
-  builds on directly.
+  builds on directly. That an approval's 422 lists the faults that submitting gets is only tested.
 - After a copy that's accepted, the project's latest design has exactly the named revision's nodes and
   airflows, and the project keeps its own tolerance. The caller is an engineer or a reviewer of the
   source. That a valid copy is accepted, and the order of the refusals, are only tested.
@@ -230,8 +236,10 @@ project, such as who its members are. Those are left to tests, which run the sam
 without the hidden work, and compare all that an installer or an outsider is sent. Nothing checks how
 long a reply takes.
 
-**Only tested:** finding a design's faults, surviving a crash or a full disk, signing in, paging,
-the rejections in `…/pieces`, unread notices, the list of marks, the notices of older projects, and the largest design.
+**Only tested:** finding a design's faults, surviving a crash or a full disk, checking `ADMIN_TOKEN`,
+signing in, that a refused request changes nothing, which refusals come before 400, paging, the
+rejections in `…/pieces`, unread notices, the list of marks, the notices of older projects, and the
+largest design.
 The proofs go by each airflow's kind to say what a branch builds on, and refusing a wrong kind is
 only tested. The slow model starts from a flat, an office or nothing, and adds, removes, converts and
 annotates nodes and airflows. It also copies earlier revisions, and another project's.
