@@ -13,24 +13,15 @@ import ./design { Airflows, Design, Flow, Name, Nodes, Room }
 import ./edits { Building, Edit, Pick, edited, picked }
 import ./model { Model, Site }
 import ./review { Approval }
-import ./samples { airflow, bottom_up, flat, flat_with_flow, room, small_flat }
+import ./samples { airflow, bottom_up, flat, flat_with_flow, noted_flat, room, small_flat }
+import ./scenes/helpers {
+  Team, admin, admin_token, all_stopped, decoded, flow_changes, headlines, new_member, new_team,
+  new_user, refusal_in, rejection_json, set_role, team_with_approved_flat, team_with_small_flat,
+  with_server,
+}
 import ./balance
 
 with scenarios
-
-const admin_token = "a-long-enough-administrator-token"
-
-fn with_server(scene: fn()) {
-  scenarios.run(main, settings: ["ADMIN_TOKEN={admin_token}"], scene)
-}
-
-fn admin() -> TestClient {
-  as_user("admin").with_header("authorization", "Bearer {admin_token}")
-}
-
-fn new_user(name: Str) -> TestClient {
-  as_user(name).with_login(admin().post("/users", json.object().put("name", name).finish()))
-}
 
 test "only the administrator adds users, and their tokens outlast a crash" {
   with_server(() => {
@@ -140,32 +131,6 @@ test "a token stops working once it's replaced or revoked" {
   })
 }
 
-// A new project, with a member in each role. Their names begin with the project's.
-data Team { path: Text, engineer: TestClient, reviewer: TestClient, installer: TestClient }
-
-fn set_role(path: Str, name: Str, role: Str) {
-  expect admin().put("{path}/members/{name}", json.object().put("role", role).finish()).status()
-    == 204
-}
-
-fn new_member(path: Str, name: Str, role: Str) -> TestClient {
-  member = new_user(name)
-  set_role(path, name, role)
-  member
-}
-
-fn new_team(name: Str = "flat", tolerance: Flow = 0.5) -> Team {
-  body = json.object().put("name", name).put("tolerance", tolerance)
-  id = admin().post("/projects", body.finish()).text_at("id")
-  path = "/projects/{id}"
-  Team {
-    path,
-    engineer: new_member(path, "{name}-engineer", "engineer"),
-    reviewer: new_member(path, "{name}-reviewer", "reviewer"),
-    installer: new_member(path, "{name}-installer", "installer"),
-  }
-}
-
 test "people see a project only while they're members of it" {
   with_server(() => {
     (home, school) = (new_team("flat"), new_team("school"))
@@ -189,14 +154,6 @@ test "a member can't change their own role" {
     expect team.engineer.put("{team.path}/members/flat-engineer", `{"role":"reviewer"}`).status()
       == 403
   })
-}
-
-fn Team.submit(self, design: Design, based_on: Int) -> Reply {
-  body = json.object()
-    .put("based_on", based_on)
-    .put("nodes", design.nodes)
-    .put("airflows", design.airflows)
-  @engineer.post("{@path}/revisions", body.finish())
 }
 
 test "every revision is kept, even one that doesn't balance" {
@@ -323,18 +280,6 @@ test "when two revisions start from the same one, only one is saved" {
   })
 }
 
-fn Team.approve(self, piece: Str, revision: Int) -> Reply {
-  body = json.object().put("piece", piece).put("revision", revision)
-  @reviewer.post("{@path}/approvals", body.finish())
-}
-
-fn team_with_approved_flat() -> Team {
-  team = new_team()
-  expect team.submit(flat(), 0).status() == 201
-  for piece in bottom_up { expect team.approve(piece, 1).status() == 201 }
-  team
-}
-
 test "a refusal says where the air is out, and by how much" {
   with_server(() => {
     team = new_team()
@@ -402,11 +347,6 @@ test "an approval that races with a change is refused or withdrawn" {
     if not was_approved { expect replies[0].text_at("error") == "outdated_revision" }
     expect replies[1].json_at("withdrawn") == if was_approved { `["room:study"]` } else { "[]" }
   })
-}
-
-fn Team.reject(self, piece: Str, revision: Int, comment: Str = "too noisy") -> Reply {
-  body = json.object().put("piece", piece).put("revision", revision).put("comment", comment)
-  @reviewer.post("{@path}/rejections", body.finish())
 }
 
 test "a rejection is recorded with its reason, and takes back what was built on the piece" {
@@ -492,46 +432,6 @@ test "the overview shows what each piece builds on, and which are approved" {
   })
 }
 
-fn Team.approve_all(self, pieces: [Str], revision: Int) {
-  for piece in pieces { expect @approve(piece, revision).status() == 201 }
-}
-
-fn team_with_small_flat(name: Str = "flat") -> Team {
-  team = new_team(name)
-  expect team.submit(small_flat(30), 0).status() == 201
-  team.approve_all(["room:bedroom", "room:bathroom", "branch:main", "system"], 1)
-  team
-}
-
-fn Team.notices(self) -> Reply { @installer.get("{@path}/notices?limit=200") }
-
-// Each notice's number, kind, piece and `approved_on`.
-fn headlines(page: Reply) -> List<Text> {
-  List.filled_by(page.int_at("items.size"), at => {
-    ["number", "kind", "piece", "approved_on"]
-      .map(name => page.text_at("items.{at}.{name}"))
-      .join(" ")
-  })
-}
-
-const all_stopped: List<Text> = [
-  "1 stop branch:main 1",
-  "2 stop room:bathroom 1",
-  "3 stop room:bedroom 1",
-]
-
-// The JSON for a change of flow in these airflows of the small flat.
-fn flow_changes(names: [Name], before: Flow, after: Flow) -> Text {
-  changes = names.map(
-    name => json.object()
-      .put("input", "airflow:{name}")
-      .put("before", small_flat(before).airflows[name])
-      .put("after", small_flat(after).airflows[name])
-      .finish()
-  )
-  "[{changes.join(",")}]"
-}
-
 test "the site is told to stop, and then what changed, but not what came between" {
   with_server(() => {
     team = team_with_small_flat()
@@ -599,8 +499,6 @@ test "a piece is removed once the system is approved without it, and resumes if 
   })
 }
 
-fn Team.changes(self, piece: Str) -> Reply { @reviewer.get("{@path}/changes?piece={piece}") }
-
 test "a piece's changes are those in all that it covers, since it was last approved" {
   with_server(() => {
     team = team_with_small_flat()
@@ -649,10 +547,6 @@ test "a new tolerance stops everything, and is the only change" {
     team.approve_all(["room:bedroom"], 2)
     expect team.notices().json_at("items.3.changes") == widened
   })
-}
-
-fn Team.acknowledge(self, person: TestClient, through: Int) -> Reply {
-  person.post("{@path}/acknowledgements", json.object().put("through", through).finish())
 }
 
 fn Team.marks(self) -> Reply { @engineer.get("{@path}/acknowledgements") }
@@ -814,20 +708,6 @@ test "a route that checks the role first does so whatever is sent" (query: Scrap
   })
 }
 
-fn Team.id(self) -> Text { @path.trim_prefix("/projects/") }
-
-fn Team.copy_from(self, source: Str, revision: Int, based_on: Int) -> Reply {
-  body = json.object().put("based_on", based_on).put("project", source).put("revision", revision)
-  @engineer.post("{@path}/copies", body.finish())
-}
-
-fn noted_flat(flow: Flow, vent: Flow) -> Design {
-  var design = small_flat(flow)
-  design.nodes["bathroom"] = :room(Room { note: "no window" })
-  design.airflows["vent"].flow = vent
-  design
-}
-
 // The first has two revisions, and is approved in full. The second is new, with a tolerance of 5.
 // They share a reviewer, and the second's engineer is one of the first's too.
 fn two_projects() -> (Team, Team) {
@@ -839,19 +719,6 @@ fn two_projects() -> (Team, Team) {
   a.approve_all(["room:bedroom", "room:bathroom", "branch:main", "system"], 2)
   (a, Team { ..b, reviewer: a.reviewer })
 }
-
-fn Team.every_read(self) -> List<Text> {
-  [
-    "", "/approved", "/pieces", "/changes?piece=system", "/revisions", "/revisions/1",
-    "/revisions/2", "/decisions", "/notices", "/acknowledgements",
-  ].map(route => admin().get("{@path}{route}").body)
-}
-
-fn Team.standing(self) -> List<Text> {
-  decoded<Map<Text, Approval>>(@installer.get("{@path}/approved"), "approvals").keys().sorted()
-}
-
-fn refusal_in(reply: Reply) -> Text { "{reply.status()} {reply.text_at("error")}" }
 
 test "a copy has the source's nodes and airflows, and nothing else of it" {
   with_server(() => {
@@ -1082,25 +949,6 @@ test "when copies and a revision start from the same one, only one is saved" {
       expect (saved == design.airflows) == (statuses[i] == 201)
     }
   })
-}
-
-// The JSON of each piece's `rejection` in the overview, leaving out those that are null.
-fn Team.rejections(self) -> Map<Text, Text> {
-  overview = @reviewer.get("{@path}/pieces")
-  pieces = decoded<Map<Text, json.RawJson>>(overview, "pieces").keys()
-  Map
-    .of(pieces, piece => (piece, overview.json_at("pieces.{piece}.rejection")))
-    .filter((_, rejection) => rejection != "null")
-}
-
-// What the overview should show of the rejection that got this reply.
-fn rejection_json(by: Str, revision: Int, comment: Str, reply: Reply) -> Text {
-  json.object()
-    .put("by", by)
-    .put("revision", revision)
-    .put("at", reply.text_at("at"))
-    .put("comment", comment)
-    .finish()
 }
 
 test "the overview shows a piece's newest rejection, until it's approved" {
@@ -1379,10 +1227,6 @@ data Expected {
 fn Expected.revision(self) -> Int { @designs.size - 1 }
 
 fn Expected.observe(edit self, was: Model) { @site.observe(was, @model, @revision()) }
-
-fn decoded<T: json.Json + Owned>(reply: Reply, path: Str) -> T {
-  json.try_decode<T>(reply.json_at(path)) else panic("the reply has the wrong shape")
-}
 
 fn Team.expect_revision(self, edit expected: Expected, next: Design) {
   reply = if next.tolerance == expected.model.design.tolerance {

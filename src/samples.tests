@@ -67,6 +67,13 @@ pub fn small_flat(flow: Flow, bathroom: Name = "bathroom") -> Design {
   }
 }
 
+pub fn noted_flat(flow: Flow, vent: Flow) -> Design {
+  var design = small_flat(flow)
+  design.nodes["bathroom"] = :room(Room { note: "no window" })
+  design.airflows["vent"].flow = vent
+  design
+}
+
 // An office that balances exactly, and has what the flat lacks: a ring duct, a room that's named
 // like a branch, extract through two branches, and a plenum that two branches build on. Air only
 // passes through the plenum as it would through a room, so it can become one with no other change.
