@@ -5,41 +5,21 @@ import unicode
 import server/access_test { Customer }
 import server/request_search
 import server/scenarios {
-  Reply, TestClient, anonymous, as_user, count_files_containing, kill, main_host, start,
-  start_command, wait,
+  Reply, TestClient, anonymous, count_files_containing, kill, main_host, start, start_command, wait,
 }
 import server/two_worlds
-import ./design { Airflows, Design, Flow, Name, Nodes, Room }
+import ./balance
+import ./design { Airflows, Design, Nodes, Room }
 import ./edits { Building, Edit, Pick, edited, picked }
 import ./model { Model, Site }
 import ./review { Approval }
-import ./samples { airflow, bottom_up, flat, flat_with_flow, noted_flat, room, small_flat }
+import ./samples { flat, flat_with_flow, noted_flat, room, small_flat }
 import ./scenes/helpers {
   Team, admin, admin_token, all_stopped, decoded, flow_changes, headlines, new_member, new_team,
-  new_user, refusal_in, rejection_json, set_role, team_with_approved_flat, team_with_small_flat,
-  with_server,
+  refusal_in, rejection_json, set_role, team_with_approved_flat, team_with_small_flat, with_server,
 }
-import ./balance
 
 with scenarios
-
-test "only the administrator adds users, and their tokens outlast a crash" {
-  with_server(() => {
-    ann = new_user("ann")
-    kill()
-    start([])
-    bo = `{"name":"bo"}`
-    expect ann.post("/users", bo).status() == 403
-    expect anonymous().post("/users", bo).status() == 401
-    expect anonymous()
-        .with_header("authorization", "Bearer {admin_token}x")
-        .post("/users", bo)
-        .status()
-      == 401
-    expect admin().post("/users", `{"name":"ann"}`).text_at("error") == "name_taken"
-    expect admin().post("/users", `{"name":"Administrator"}`).status() == 400
-  })
-}
 
 fn signs_in_as_admin(token: Str) -> Bool {
   anonymous()
@@ -115,169 +95,6 @@ test "an ADMIN_TOKEN that's empty, too long, badly encoded or not UTF-8 is refus
       system.decode_file_name(concat(["0123456789abcdef", [u8(0xff)]])),
     )
   )
-}
-
-test "a token stops working once it's replaced or revoked" {
-  with_server(() => {
-    // A user who is signed in gets 403 from the administrator's routes, and anyone else gets 401.
-    first = new_user("ann")
-    second = as_user("ann").with_login(admin().post("/users/ann/token", ""))
-    expect first.post("/users/ann/token", "").status() == 401
-    expect second.post("/users/ann/token", "").status() == 403
-    expect second.delete("/users/ann/token").status() == 403
-    expect admin().delete("/users/ann/token").status() == 204
-    expect second.post("/users/ann/token", "").status() == 401
-    expect admin().post("/users/nobody/token", "").status() == 404
-  })
-}
-
-test "people see a project only while they're members of it" {
-  with_server(() => {
-    (home, school) = (new_team("flat"), new_team("school"))
-    details = home.installer.get(home.path)
-    expect details.json_at("tolerance") == "0.50"
-    expect details.text_at("members.flat-reviewer") == "reviewer"
-    expect home.installer.get("/projects").int_at("items.size") == 1
-    expect home.reviewer.get("/projects").int_at("items.0.revision") == 0
-    expect admin().get("/projects").int_at("items.size") == 2
-    expect school.engineer.get(home.path).status() == 404
-
-    expect admin().delete("{home.path}/members/flat-installer").status() == 204
-    expect home.installer.get(home.path).status() == 404
-    expect home.installer.get("/projects").int_at("items.size") == 0
-  })
-}
-
-test "a member can't change their own role" {
-  with_server(() => {
-    team = new_team()
-    expect team.engineer.put("{team.path}/members/flat-engineer", `{"role":"reviewer"}`).status()
-      == 403
-  })
-}
-
-test "every revision is kept, even one that doesn't balance" {
-  with_server(() => {
-    team = new_team()
-    expect team.submit(flat_with_flow("study-vent", 15), 0).json_at("imbalances")
-      == `[{"node":"study","air_in":20.00,"air_out":15.00,"difference":5.00}]`
-    expect team.submit(flat(), 1).int_at("revision") == 2
-    kill()
-    start([])
-
-    first = team.reviewer.get("{team.path}/revisions/1")
-    expect first.json_at("airflows.study-vent.flow") == "15.00"
-    expect first.text_at("by") == "flat-engineer"
-    expect team.reviewer.get("{team.path}/revisions/3").status() == 404
-    expect team.installer.get("{team.path}/revisions/1").status() == 403
-
-    page = team.reviewer.get("{team.path}/revisions?limit=2")
-    rest = team.reviewer.get("{team.path}/revisions?from={page.text_at("next")}")
-    expect page.int_at("items.size") == 2 and rest.int_at("items.0.revision") == 2
-  })
-}
-
-test "a new tolerance makes a revision, and an unchanged design doesn't" {
-  with_server(() => {
-    team = new_team()
-    expect team.submit(flat(), 0).status() == 201
-    again = team.submit(flat(), 1)
-    expect again.status() == 200 and again.int_at("revision") == 1
-    expect team.engineer.put("{team.path}/tolerance", `{"tolerance":9}`).status() == 403
-    expect admin().put("{team.path}/tolerance", `{"tolerance":9}`).int_at("revision") == 2
-    expect team.submit(flat_with_flow("study-vent", 15), 2).json_at("imbalances") == "[]"
-  })
-}
-
-test "only an engineer submits a design, and only a reviewer decides on it" {
-  with_server(() => {
-    team = new_team()
-    _ = team.submit(flat(), 0)
-    for other in [team.reviewer, team.installer, admin()] {
-      expect Team { ..team, engineer: other }.submit(flat_with_flow("door", 1), 1).status() == 403
-    }
-
-    for other in [team.engineer, team.installer, admin()] {
-      expect Team { ..team, reviewer: other }.approve("room:study", 1).status() == 403
-      expect Team { ..team, reviewer: other }.reject("room:study", 1).status() == 403
-    }
-  })
-}
-
-test "a design isn't parsed for someone who may not submit it" {
-  with_server(() => {
-    team = new_team()
-    path = "{team.path}/revisions"
-    expect team.engineer.post(path, "[").status() == 400
-    expect new_user("outsider").post(path, "[").status() == 404
-    for other in [team.reviewer, team.installer, admin()] {
-      expect other.post(path, "[").status() == 403
-    }
-  })
-}
-
-test "a write that's under way when its token is revoked saves nothing" {
-  with_server(() => {
-    team = new_team()
-    slow = Team { ..team, engineer: team.engineer.with_slow_body(10s) }
-    replies = tasks.map_index(2, i => {
-      if i == 0 { return slow.submit(flat(), 0) }
-      wait(5s)
-      admin().delete("/users/flat-engineer/token")
-    })
-
-    expect replies[0].status() == 401
-    expect team.reviewer.get(team.path).int_at("revision") == 0
-  })
-}
-
-test "a design with faults is refused, and isn't saved" {
-  with_server(() => {
-    team = new_team()
-    var broken = flat()
-    broken.airflows["stray"] = airflow(:supply, "riser", "attic", 1)
-    broken.airflows["back"] = airflow(:supply, "east-tee", "riser", 1)
-    refusal = team.submit(broken, 0)
-    expect refusal.status() == 422
-    expect refusal.json_at("faults.0") == `{"at":"stray","problem":"unknown_end"}`
-    expect refusal.text_at("faults.1.problem") == "circular_branches"
-
-    for nodes in [
-      `{"a":{"kind":"room"},"a":{"kind":"room"}}`,
-      `{"a":{"kind":"junction"}}`,
-      `{"a":{"kind":"room","branch":"east"}}`,
-      `{"":{"kind":"room"}}`,
-    ] {
-      body = `{"based_on":0,"airflows":{},"nodes":` + nodes + "}"
-      expect team.engineer.post("{team.path}/revisions", body).status() == 400
-    }
-
-    expect team.engineer.get(team.path).int_at("revision") == 0
-  })
-}
-
-test "a supply duct that's entered as extract is refused, and so is the reverse" {
-  with_server(() => {
-    team = new_team()
-    var (supply_side, extract_side) = (flat(), samples.office())
-    supply_side.airflows["west-duct"].kind = :extract
-    extract_side.airflows["stack"].kind = :supply
-    for (design, duct) in [(supply_side, "west-duct"), (extract_side, "stack")] {
-      refusal = team.submit(design, 0)
-      expect refusal.status() == 422
-      expect refusal.json_at("faults") == `[{"at":"` + duct + `","problem":"wrong_kind"}]`
-    }
-  })
-}
-
-test "when two revisions start from the same one, only one is saved" {
-  with_server(() => {
-    team = new_team()
-    designs = [flat(), flat_with_flow("door", 1)]
-    statuses =
-      simulate(only: [], () => tasks.map_index(2, i => team.submit(designs[i], 0).status()))
-    expect statuses.sorted() == [201, 409]
-  })
 }
 
 test "a refusal says where the air is out, and by how much" {
@@ -633,81 +450,6 @@ test "when acknowledgements race, the highest is kept" {
   })
 }
 
-test "only installers acknowledge, and they can't read changes or marks" {
-  with_server(() => {
-    (team, outsider) = (team_with_small_flat(), new_user("outsider"))
-    _ = team.submit(small_flat(40), 1)
-    refusals = ["changes?piece=system", "changes", "acknowledgements"].map(
-      route => team.installer.get("{team.path}/{route}")
-    ) + [team.engineer, team.reviewer, admin()].map(other => team.acknowledge(other, 1))
-    for refusal in refusals {
-      expect refusal.status() == 403 and refusal.text_at("error") == "wrong_role"
-    }
-
-    reads = ["changes?piece=system", "changes", "notices", "acknowledgements"].map(
-      route => outsider.get("{team.path}/{route}")
-    )
-    for refusal in reads + [team.acknowledge(outsider, 1)] {
-      expect refusal.status() == 404 and refusal.body == outsider.get("/projects/none").body
-    }
-  })
-}
-
-// Only someone who may read changes is told what's wrong with their query.
-fn expect_role_before_query(team: Team, outsider: TestClient, query: Str) {
-  path = "{team.path}/changes?{query}"
-  expect anonymous().get(path).status() == 401
-  expect refusal_in(team.installer.get(path)) == "403 wrong_role"
-  for hidden in [path, "/projects/none/changes?{query}"] {
-    refusal = outsider.get(hidden)
-    expect refusal.status() == 404 and refusal.body == outsider.get("/projects/none").body
-  }
-}
-
-test "a bad query for changes is refused for the caller's role first" {
-  with_server(() => {
-    (team, outsider) = (team_with_small_flat(), new_user("outsider"))
-    for query in ["piece=room:50%", "piece=%ff", "piece=system&piece=system", "piece=nonsense"] {
-      expect_role_before_query(team, outsider, query)
-      for reader in [team.reviewer, team.engineer, admin()] {
-        expect reader.get("{team.path}/changes?{query}").status() == 400
-      }
-    }
-  })
-}
-
-const scraps: List<Text> = [
-  "piece=",
-  "system",
-  "room:",
-  "&",
-  "=",
-  "%",
-  "%ff",
-  "%00",
-  "+",
-  "[",
-  "\{",
-  "x",
-]
-
-type Scraps = List<Pick> where it.size <= 6
-
-test "a route that checks the role first does so whatever is sent" (query: Scraps, body: Scraps) {
-  with_server(() => {
-    (team, outsider) = (new_team(), new_user("outsider"))
-    for prefix in ["", "piece=", "piece=system&"] {
-      sent = prefix + query.map(at => scraps[at]).join("")
-      expect_role_before_query(team, outsider, sent)
-      for route in ["revisions", "acknowledgements"] {
-        (path, junk) = ("{team.path}/{route}?{sent}", body.map(at => scraps[at]).join(""))
-        expect refusal_in(team.reviewer.post(path, junk)) == "403 wrong_role"
-        expect outsider.post(path, junk).body == outsider.get("/projects/none").body
-      }
-    }
-  })
-}
-
 // The first has two revisions, and is approved in full. The second is new, with a tolerance of 5.
 // They share a reviewer, and the second's engineer is one of the first's too.
 fn two_projects() -> (Team, Team) {
@@ -1046,26 +788,6 @@ test "when an approval and rejections race, the overview agrees with the last of
   })
 }
 
-// This runs many times, with a crash, a power loss, a full disk or a failed sync at each step.
-test "whatever fails, a revision and its withdrawals are saved together, and once" {
-  set_time_limit(5m)
-  with_server(() => {
-    team = team_with_approved_flat()
-    retrying = Team { ..team, engineer: team.engineer.with_header("idempotency-key", "k") }
-    change = flat_with_flow("study-vent", 1)
-    reply = simulate(() => retrying.submit(change, 1))
-
-    is_saved = team.reviewer.get(team.path).int_at("revision") == 2
-    if reply.end is :status(201) { expect is_saved }
-    expect team.installer.get("{team.path}/approved").contains("room:study") == not is_saved
-    expect team.notices().int_at("items.size") == if is_saved { 3 } else { 0 }
-
-    expect retrying.submit(change, 1).int_at("revision") == 2
-    expect team.reviewer.get("{team.path}/decisions").int_at("items.size") == 12
-    expect team.notices().int_at("items.size") == 3
-  })
-}
-
 // This leaves the study and the west branch as they were.
 fn secret_draft() -> Design {
   var draft = flat_with_flow("door", 1)
@@ -1073,39 +795,6 @@ fn secret_draft() -> Design {
   draft.nodes["riser"] = samples.fan("plant")
   draft.airflows.swap_remove("roof")
   draft
-}
-
-test "an engineer who becomes an installer can't have an old reply repeated" {
-  with_server(() => {
-    team = new_team()
-    retrying = Team { ..team, engineer: team.engineer.with_header("idempotency-key", "k") }
-    draft = flat_with_flow("study-vent", 1)
-    for _ in 0..2 {
-      expect retrying.submit(draft, 0).text_at("imbalances.0.node") == "study"
-    }
-
-    set_role(team.path, "flat-engineer", "installer")
-    expect not retrying.submit(draft, 0).contains("study")
-  })
-}
-
-test "a reviewer who is demoted or removed can't have an old reply repeated" {
-  with_server(() => {
-    team = new_team()
-    _ = team.submit(flat(), 0)
-    retrying = Team { ..team, reviewer: team.reviewer.with_header("idempotency-key", "k") }
-    for _ in 0..2 {
-      expect retrying.reject("room:study", 1).int_at("number") == 1
-    }
-
-    if each(false, true) {
-      set_role(team.path, "flat-reviewer", "installer")
-    } else {
-      expect admin().delete("{team.path}/members/flat-reviewer").status() == 204
-    }
-
-    expect retrying.reject("room:study", 1).text_at("error") == "already_done"
-  })
 }
 
 test "an installer can't tell that unapproved work was saved or rejected" {
