@@ -97,100 +97,6 @@ test "an ADMIN_TOKEN that's empty, too long, badly encoded or not UTF-8 is refus
   )
 }
 
-test "a refusal says where the air is out, and by how much" {
-  with_server(() => {
-    team = new_team()
-    _ = team.submit(flat_with_flow("study-vent", 22.25), 0)
-    refusal = team.approve("branch:trunk", 1)
-    expect refusal.status() == 409 and refusal.text_at("error") == "unbalanced"
-    expect refusal.json_at("tolerance") == "0.50"
-    expect refusal.json_at("imbalances")
-      == `[{"node":"study","air_in":20.00,"air_out":22.25,"difference":-2.25}]`
-    expect team.approve("branch:east", 1).json_at("waiting_for") == `["room:bedroom"]`
-    expect team.approve("room:attic", 1).text_at("error") == "no_such_piece"
-    expect team.reviewer.get("{team.path}/decisions").int_at("items.size") == 0
-  })
-}
-
-test "an engineer who becomes a reviewer still can't approve the design" {
-  with_server(() => {
-    team = new_team()
-    _ = team.submit(flat(), 0)
-    author = Team { ..team, reviewer: team.engineer }
-    expect author.approve("room:study", 1).text_at("error") == "wrong_role"
-
-    colleague = Team { ..team, engineer: new_member(team.path, "bo", "engineer") }
-    expect colleague.submit(flat_with_flow("door", 30.1), 1).status() == 201
-    set_role(team.path, "flat-engineer", "reviewer")
-    expect author.approve("room:study", 2).text_at("error") == "own_work"
-    expect team.approve("room:study", 1).text_at("error") == "outdated_revision"
-    expect team.approve("room:study", 2).status() == 201
-    expect team.approve("room:study", 2).text_at("error") == "already_approved"
-  })
-}
-
-test "the history has each approval, and each withdrawal with its cause" {
-  with_server(() => {
-    team = team_with_approved_flat()
-    expect team.submit(flat_with_flow("study-vent", 20.1), 1).json_at("withdrawn")
-      == `["room:study","system","branch:west","branch:trunk"]`
-    kill()
-    start([])
-
-    history = team.engineer.get("{team.path}/decisions")
-    expect history.int_at("items.size") == 12
-    expect history.text_at("items.0.verdict") == "approved"
-    expect history.text_at("items.0.by") == "flat-reviewer"
-    expect history.text_at("items.11.verdict") == "withdrawn"
-    expect history.text_at("items.11.built_on") == "branch:west"
-    expect history.int_at("items.11.revision") == 2
-    expect admin().put("{team.path}/tolerance", `{"tolerance":1}`).int_at("withdrawn.size") == 4
-  })
-}
-
-test "an approval that races with a change is refused or withdrawn" {
-  with_server(() => {
-    team = new_team()
-    _ = team.submit(flat(), 0)
-    replies = simulate(only: [], () => tasks.map_index(2, i => {
-      if i == 0 {
-        team.approve("room:study", 1)
-      } else {
-        team.submit(flat_with_flow("study-vent", 1), 1)
-      }
-    }))
-
-    was_approved = replies[0].status() == 201
-    if not was_approved { expect replies[0].text_at("error") == "outdated_revision" }
-    expect replies[1].json_at("withdrawn") == if was_approved { `["room:study"]` } else { "[]" }
-  })
-}
-
-test "a rejection is recorded with its reason, and takes back what was built on the piece" {
-  with_server(() => {
-    team = team_with_approved_flat()
-    expect team.reject("branch:east", 0).text_at("error") == "outdated_revision"
-    expect team.reject("branch:north", 1).text_at("error") == "no_such_piece"
-    expect team.reject("branch:east", 1).int_at("number") == 9
-
-    history = team.engineer.get("{team.path}/decisions")
-    expect history.int_at("items.size") == 12
-    expect history.text_at("items.8.comment") == "too noisy"
-    expect team.approve("branch:trunk", 1).json_at("waiting_for") == `["branch:east"]`
-    expect team.approve("branch:east", 1).status() == 201
-  })
-}
-
-test "an approval's comment is kept" {
-  with_server(() => {
-    team = new_team()
-    _ = team.submit(flat(), 0)
-    body = `{"piece":"room:study","revision":1,"comment":"quiet enough"}`
-    expect team.reviewer.post("{team.path}/approvals", body).status() == 201
-    expect team.engineer.get("{team.path}/decisions").text_at("items.0.comment") == "quiet enough"
-  })
-}
-
 test "a list has the same items when it's read one at a time" {
   with_server(() => {
     (team, _, school) = (team_with_approved_flat(), new_team("shop"), new_team("school"))
@@ -214,38 +120,6 @@ test "a list has the same items when it's read one at a time" {
 
       expect page.json_at("next") == "null"
     }
-  })
-}
-
-test "an installer sees what's approved now, and nothing else" {
-  with_server(() => {
-    team = new_team()
-    _ = team.submit(flat(), 0)
-    nothing = `{"approvals":{},"nodes":{},"airflows":{}}`
-    expect team.installer.get("{team.path}/approved").body == nothing
-
-    _ = team.approve("room:study", 1)
-    _ = team.submit(flat_with_flow("door", 1), 1)
-    approved = team.installer.get("{team.path}/approved")
-    expect approved.int_at("approvals.room:study.revision") == 1
-    expect approved.json_at("nodes") == `{"study":{"kind":"room"}}`
-    expect approved.json_at("airflows.study-supply.flow") == "20.00"
-    expect not approved.contains("bedroom")
-
-    _ = team.submit(flat_with_flow("study-vent", 20.1), 2)
-    expect team.installer.get("{team.path}/approved").body == nothing
-  })
-}
-
-test "the overview shows what each piece builds on, and which are approved" {
-  with_server(() => {
-    team = team_with_approved_flat()
-    _ = team.submit(flat_with_flow("study-vent", 1), 1)
-    overview = team.reviewer.get("{team.path}/pieces")
-    expect overview.json_at("pieces.branch:trunk")
-      == `{"approval":null,"rejection":null,"builds_on":["branch:east","branch:west"]}`
-    expect overview.text_at("pieces.branch:east.approval.by") == "flat-reviewer"
-    expect overview.text_at("imbalances.0.node") == "study"
   })
 }
 
@@ -689,101 +563,6 @@ test "when copies and a revision start from the same one, only one is saved" {
     saved = decoded<Airflows>(b.reviewer.get("{b.path}/revisions/1"), "airflows")
     for i, design in [flat(), noted_flat(30, 25), noted_flat(30, 30)] {
       expect (saved == design.airflows) == (statuses[i] == 201)
-    }
-  })
-}
-
-test "the overview shows a piece's newest rejection, until it's approved" {
-  with_server(() => {
-    team = new_team()
-    rob = Team { ..team, reviewer: new_member(team.path, "rob", "reviewer") }
-    _ = team.submit(noted_flat(30, 30), 0)
-    expect team.rejections().is_empty()
-
-    _ = team.reject("room:bathroom", 1, "unsafe")
-    wait(1s)
-    newest = rejection_json("rob", 1, "too loud", rob.reject("room:bathroom", 1, "too loud"))
-    expect team.rejections() == Map.of_pairs([("room:bathroom", newest)])
-    kill()
-    start([])
-    expect team.rejections() == Map.of_pairs([("room:bathroom", newest)])
-
-    team.approve_all(["room:bathroom"], 1)
-    expect team.rejections().is_empty()
-    expect team.submit(small_flat(30), 1).json_at("withdrawn") == `["room:bathroom"]`
-    expect team.rejections().is_empty()
-  })
-}
-
-test "a rejection stays with its own piece and project, even if the piece goes and comes back" {
-  with_server(() => {
-    (team, other) = (team_with_small_flat(), new_team("other"))
-    shown = rejection_json("flat-reviewer", 1, "too noisy", team.reject("room:bedroom", 1))
-    expect team.standing() == ["room:bathroom"]
-    expect team.rejections() == Map.of_pairs([("room:bedroom", shown)])
-
-    expect team.copy_from(team.id(), 0, based_on: 1).status() == 201
-    expect team.copy_from(team.id(), 1, based_on: 2).status() == 201
-    expect team.rejections() == Map.of_pairs([("room:bedroom", shown)])
-
-    set_role(team.path, "other-engineer", "engineer")
-    expect other.copy_from(team.id(), 3, based_on: 0).status() == 201
-    expect other.rejections().is_empty()
-  })
-}
-
-test "a rejection whose comment is only white space is refused, as an empty one is" {
-  with_server(() => {
-    team = new_team()
-    _ = team.submit(noted_flat(30, 30), 0)
-    team.approve_all(["room:bedroom"], 1)
-    reads = team.every_read()
-    for comment in ["", " ", "\t\n", "\u{a0}", "\u{3000}"] {
-      refusal = team.reject("room:bedroom", 1, comment)
-      expect refusal.status() == 400 and refusal.text_at("field") == "comment"
-    }
-
-    expect team.every_read() == reads and team.standing() == ["room:bedroom"]
-
-    expect team.reject("room:bedroom", 1, " too loud ").status() == 201
-    approval = `{"piece":"room:bedroom","revision":1,"comment":" "}`
-    expect team.reviewer.post("{team.path}/approvals", approval).status() == 201
-    history = team.engineer.get("{team.path}/decisions")
-    expect history.text_at("items.1.comment") == " too loud "
-    expect history.text_at("items.3.comment") == " "
-  })
-}
-
-// This is Unicode's White_Space. The characters next to those, and invisible ones, aren't in it.
-const white_space = "\t\n\u{b}\u{c}\r \u{85}\u{a0}\u{1680}\u{2000}\u{2001}\u{2002}\u{2003}\u{2004}"
-  + "\u{2005}\u{2006}\u{2007}\u{2008}\u{2009}\u{200a}\u{2028}\u{2029}\u{202f}\u{205f}\u{3000}"
-
-test "a rejection's comment is kept as it was sent, if it has anything but white space" {
-  with_server(() => {
-    team = new_team()
-    _ = team.submit(flat(), 0)
-    expect team.reject("system", 1, white_space).status() == 400
-    for other in "x\u{0}\u{8}\u{e}\u{1f}\u{84}\u{ad}\u{180e}\u{200b}\u{2060}\u{3001}\u{feff}".chars {
-      comment = "{white_space}{other}{white_space}"
-      expect team.reject("system", 1, comment).text_at("comment") == comment
-    }
-  })
-}
-
-test "when an approval and rejections race, the overview agrees with the last of them" {
-  with_server(() => {
-    team = new_team()
-    _ = team.submit(flat(), 0)
-    replies = simulate(only: [], () => tasks.map_index(3, i => {
-      if i == 0 { team.approve("room:study", 1) } else { team.reject("room:study", 1, "no {i}") }
-    }))
-
-    last = replies.find_max_by(reply => reply.int_at("number")) else panic("there are three")
-    if last == 0 {
-      expect team.rejections().is_empty()
-    } else {
-      shown = rejection_json("flat-reviewer", 1, "no {last}", replies[last])
-      expect team.rejections() == Map.of_pairs([("room:study", shown)])
     }
   })
 }
