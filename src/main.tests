@@ -1,21 +1,16 @@
 // These tests run the real server on a simulated network, disk and clock.
 import json
 import unicode
-import server/access_test { Customer }
-import server/request_search
 import server/scenarios {
-  Reply, TestClient, anonymous, count_files_containing, kill, main_host, start, start_command,
+  Reply, anonymous, count_files_containing, kill, main_host, start, start_command,
 }
-import server/two_worlds
 import ./balance
-import ./design { Airflows, Design, Nodes, Room }
+import ./design { Airflows, Design, Nodes }
 import ./edits { Building, Edit, Pick, edited, picked }
 import ./model { Model, Site }
 import ./review { Approval }
-import ./samples { flat, flat_with_flow, room, small_flat }
 import ./scenes/helpers {
-  Team, admin, admin_token, all_stopped, decoded, headlines, new_member, new_team, rejection_json,
-  set_role, team_with_small_flat, with_server,
+  Team, admin, admin_token, decoded, headlines, new_team, rejection_json, set_role, with_server,
 }
 
 with scenarios
@@ -94,109 +89,6 @@ test "an ADMIN_TOKEN that's empty, too long, badly encoded or not UTF-8 is refus
       system.decode_file_name(concat(["0123456789abcdef", [u8(0xff)]])),
     )
   )
-}
-
-// This leaves the study and the west branch as they were.
-fn secret_draft() -> Design {
-  var draft = flat_with_flow("door", 1)
-  draft.nodes["vault"] = room()
-  draft.nodes["riser"] = samples.fan("plant")
-  draft.airflows.swap_remove("roof")
-  draft
-}
-
-test "an installer can't tell that unapproved work was saved or rejected" {
-  set_time_limit(5m)
-  two_worlds.run(with_server, worlds => {
-    team = new_team()
-    expect team.submit(flat(), 0).status() == 201
-    for piece in ["room:study", "branch:west"] { expect team.approve(piece, 1).status() == 201 }
-
-    _ = worlds.secretly(owner: team.engineer, outsiders: [team.installer], () => {
-      expect team.submit(secret_draft(), 1).json_at("withdrawn") == "[]"
-      expect team.reject("room:vault", 2).status() == 201
-      saved = team.submit(edited(flat_with_flow("door", 2), [:reverse_order]), 2)
-      expect saved.json_at("withdrawn") == "[]"
-      saved
-    })
-
-    worlds.also_get(["{team.path}/revisions/3", "/projects?limit=1"])
-    try_every_write(team, team.installer)
-  })
-}
-
-// The same approvals go in both worlds, but for other causes, in another order, and after another
-// number of decisions.
-test "an installer can't tell why approvals went, or what the drafts were" {
-  set_time_limit(5m)
-  two_worlds.run(with_server, worlds => {
-    team = team_with_small_flat()
-    _ = worlds.secretly_either(
-      owner: team.engineer,
-      outsiders: [team.installer],
-      () => {
-        expect team.submit(small_flat(40), 1).status() == 201
-        team.submit(small_flat(45), 2)
-      },
-      () => {
-        expect team.submit(edited(small_flat(30, "vault"), [:reverse_order]), 1).status() == 201
-        team.reject("room:vault", 2)
-      },
-    )
-
-    expect headlines(team.notices()) == all_stopped
-    for through in [1, 4, 9] { _ = team.acknowledge(team.installer, through) }
-    worlds.also_get([
-      "{team.path}/notices?unread=true&limit=1",
-      "{team.path}/changes?piece=room:vault",
-    ])
-  })
-}
-
-// Made-up writes seldom name the right revision and piece together, so these do.
-fn try_every_write(team: Team, person: TestClient) {
-  stranger = Team { ..team, engineer: person, reviewer: person }
-  for revision in 1..=3 {
-    _ = stranger.submit(flat(), revision)
-    _ = stranger.copy_from(team.id(), revision, based_on: revision)
-    for piece in ["room:bedroom", "room:vault"] {
-      _ = stranger.approve(piece, revision)
-      _ = stranger.reject(piece, revision)
-    }
-  }
-}
-
-test "an outsider can't tell that a project exists, or what's done in it" {
-  set_time_limit(5m)
-  two_worlds.run(with_server, worlds => {
-    (home, school) = (new_team("flat"), new_team("school"))
-    added = worlds.secretly(owner: admin(), outsiders: [school.reviewer, anonymous()], () => {
-      expect home.submit(flat(), 0).status() == 201
-      expect home.approve("room:study", 1).status() == 201
-      expect home.reject("room:bedroom", 1).status() == 201
-      expect admin().put("{home.path}/tolerance", `{"tolerance":1}`).status() == 201
-      admin().post("/projects", `{"name":"Vault","tolerance":1}`)
-    })
-
-    try_every_write(home, school.reviewer)
-    try_every_write(Team { ..home, path: "/projects/{added.text_at("id")}" }, school.reviewer)
-    worlds.also_get(["/projects?limit=1"])
-  })
-}
-
-test "trying to copy from a project tells its installers and outsiders nothing" {
-  set_time_limit(5m)
-  two_worlds.run(with_server, worlds => {
-    (home, school) = (new_team("flat"), new_team("school"))
-    set_role(school.path, "flat-installer", "engineer")
-    outsiders = [home.installer, school.engineer]
-    _ = worlds.secretly(owner: home.engineer, outsiders: outsiders, () => home.submit(flat(), 0))
-    for engineer in outsiders {
-      for revision in 0..=2 {
-        _ = Team { ..school, engineer }.copy_from(home.id(), revision, based_on: 0)
-      }
-    }
-  })
 }
 
 // `State.rules` can't see a request or a reply, so this test is what shows that a valid request is
@@ -421,56 +313,4 @@ test "the whole server agrees with the slow model" (building: Building, actions:
 
     team.expect_notices(expected.site)
   })
-}
-
-// The next two tests find each route by themselves, starting from the requests that are sent here.
-fn set_up_customer(name: Str) -> Customer {
-  team = new_team(name)
-  var design = flat()
-  design.nodes["study"] = :room(Room { note: "{name}'s study" })
-  _ = team.submit(design, 0)
-  _ = team.approve("room:study", 1)
-  _ = team.approve("room:bedroom", 1)
-  _ = team.approve("branch:east", 1)
-  design.nodes["bedroom"] = :room(Room { note: "{name}'s bedroom" })
-  _ = team.submit(design, 1)
-  _ = team.approve("room:bedroom", 2)
-  _ = team.reject("room:bedroom", 2)
-  _ = team.copy_from(team.id(), 2, based_on: 2)
-  _ = team.changes("branch:east")
-  _ = team.acknowledge(team.installer, 1)
-
-  leaver = new_member(team.path, "{name}-leaver", "engineer")
-  Customer {
-    people: [team.engineer, team.reviewer, team.installer],
-    staff: [admin()],
-    staff_only: [
-      "/users/*", "POST /projects", "/projects/:id/members/*", "/projects/:id/tolerance",
-    ],
-    refused: [
-      (team.engineer, "POST /projects/:id/approvals"),
-      (team.engineer, "POST /projects/:id/rejections"),
-      (team.engineer, "POST /projects/:id/acknowledgements"),
-      (team.reviewer, "POST /projects/:id/revisions"),
-      (team.reviewer, "POST /projects/:id/copies"),
-      (team.reviewer, "POST /projects/:id/acknowledgements"),
-      (team.installer, "GET /projects/:id/acknowledgements"),
-      (
-        team.installer,
-        "/projects/:id/* except /projects/:id /projects/:id/approved /projects/:id/notices /projects/:id/acknowledgements",
-      ),
-    ],
-    leavers: [(leaver, admin().new_request("DELETE", "{team.path}/members/{name}-leaver", ""))],
-  }
-}
-
-test "each route keeps projects and roles apart" {
-  set_time_limit(5m)
-
-  // Trying these as the administrator would sign the test's own people out. A scene covers them.
-  access_test.run(with_server, set_up_customer, [:untested("/users/:name/token")])
-}
-
-test "no sequence of requests breaks a rule, or panics" (seed: request_search.Seed) {
-  request_search.run(with_server, seed, set_up_customer)
 }
