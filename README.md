@@ -241,5 +241,5 @@ signing in, that a refused request changes nothing, which refusals come before 4
 rejections in `…/pieces`, unread notices, the list of marks, the notices of older projects, and the
 largest design.
 The proofs go by each airflow's kind to say what a branch builds on, and refusing a wrong kind is
-only tested. The slow model starts from a flat, an office or nothing, and adds, removes, converts and
+only tested. The slow model starts from a house, an office or nothing, and adds, removes, converts and
 annotates nodes and airflows. It also copies earlier revisions, and another project's.

@@ -1,19 +1,19 @@
 import ./design { Room }
-import ./samples { airflow, flat, flat_with_flow, junction, room }
+import ./samples { airflow, house, house_with_flow, junction, room }
 
 fn changed_in(after: Design) -> List<Text> {
-  changed_pieces(flat(), after).map(piece => "{piece}").sorted()
+  changed_pieces(house(), after).map(piece => "{piece}").sorted()
 }
 
 fn changed_by(change: fn(edit Design)) -> List<Text> {
-  var after = flat()
+  var after = house()
   change(edit after)
   changed_in(after)
 }
 
 test "an airflow is an input of the pieces at both of its ends" {
-  expect changed_in(flat_with_flow("door", 30.01)) == ["room:bathroom", "room:bedroom", "system"]
-  expect changed_in(flat_with_flow("main", 51)) == ["branch:trunk", "system"]
+  expect changed_in(house_with_flow("door", 30.01)) == ["room:bathroom", "room:bedroom", "system"]
+  expect changed_in(house_with_flow("main", 51)) == ["branch:trunk", "system"]
 }
 
 test "adding or removing an airflow is a change, even if no air flows through it" {
@@ -43,6 +43,6 @@ test "the tolerance is an input of every piece" {
 }
 
 test "the order of the entries isn't an input" {
-  expect changed_by(after => after.airflows = Map.of_pairs(flat().airflows.into_list().reversed()))
+  expect changed_by(after => after.airflows = Map.of_pairs(house().airflows.into_list().reversed()))
     == []
 }

@@ -1,14 +1,14 @@
-import ./samples { airflow, flat, flat_with_flow, office, room }
+import ./samples { airflow, house, house_with_flow, office, room }
 
 fn problem_of(kind: AirflowKind, from: Name, to: Name) -> Problem? {
-  var changed = flat()
+  var changed = house()
   changed.airflows["new"] = airflow(kind, from, to, 1)
   changed.faults().first()?.problem
 }
 
 test "a design has no faults just for being out of balance" {
-  expect flat().faults() == []
-  expect flat_with_flow("door", 0).faults() == []
+  expect house().faults() == []
+  expect house_with_flow("door", 0).faults() == []
 }
 
 test "an airflow joins two different places that exist" {
@@ -34,21 +34,21 @@ test "air may be recirculated, bypassed or let out, in a finished design or a dr
   changed.airflows["relief"] = airflow(:extract, "ring-a", each("outdoors", "roof-fan"), 1)
   expect changed.faults() == []
 
-  var draft = flat()
+  var draft = house()
   draft.airflows["return"] = airflow(:extract, "exhaust-fan", "supply-fan", 1)
   draft.airflows.swap_remove(each(draft.airflows.keys()))
   expect draft.faults() == []
 }
 
 test "a duct of the wrong kind is found even where air is recirculated" {
-  var changed = flat()
+  var changed = house()
   changed.airflows["return"] = airflow(:extract, "exhaust-fan", "supply-fan", 1)
   changed.airflows["east-duct"].kind = :extract
   expect changed.faults() == [Fault { at: "east-duct", problem: :wrong_kind }]
 }
 
 test "no node is called outdoors" {
-  var changed = flat()
+  var changed = house()
   changed.nodes["outdoors"] = room()
   expect changed.faults() == [Fault { at: "outdoors", problem: :reserved_name }]
 }

@@ -2,13 +2,13 @@
 // faults.
 import ./design { AirflowKind, Design, Ductwork, LitresPerSecond, Name, Node, Note, Room }
 import ./model { Model }
-import ./samples { airflow, fan, flat, junction, office, room }
+import ./samples { airflow, fan, house, junction, office, room }
 
-pub type Building = flat | office | empty
+pub type Building = house | office | empty
 
 pub fn Building.design(self) -> Design {
   match self {
-    :flat => flat()
+    :house => house()
     :office => office()
     :empty => Design { tolerance: 0.1 }
   }

@@ -1,24 +1,24 @@
-import ./samples { airflow, flat, junction }
+import ./samples { airflow, house, junction }
 
 fn directly_under(design: Design, piece: Piece) -> List<Text> {
   dependencies(design).keys().filter(pair => pair.0 == piece).map(pair => "{pair.1}").sorted()
 }
 
 test "a branch builds on what it supplies or extracts from, and the system on everything" {
-  expect directly_under(flat(), :branch("trunk")) == ["branch:east", "branch:west"]
-  expect directly_under(flat(), :branch("east")) == ["room:bedroom"]
-  expect directly_under(flat(), :branch("exhaust")) == ["room:bathroom"]
-  expect directly_under(flat(), :system).size == 7
+  expect directly_under(house(), :branch("trunk")) == ["branch:east", "branch:west"]
+  expect directly_under(house(), :branch("east")) == ["room:bedroom"]
+  expect directly_under(house(), :branch("exhaust")) == ["room:bathroom"]
+  expect directly_under(house(), :system).size == 7
 }
 
 test "rooms that share a transfer don't build on each other" {
-  expect directly_under(flat(), :room(each("bedroom", "bathroom"))) == []
+  expect directly_under(house(), :room(each("bedroom", "bathroom"))) == []
 }
 
 test "an empty design has no pieces" { expect pieces_of(Design { tolerance: 1 }).is_empty() }
 
 test "ducts may form a loop within a branch, but not between branches" {
-  var design = flat()
+  var design = house()
   design.airflows["back"] = airflow(:supply, "east-tee", "riser", 1)
   expect Set.of(circular_branches(design)) == Set.of([Piece.branch("east"), Piece.branch("trunk")])
 

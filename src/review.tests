@@ -1,7 +1,7 @@
 import ./design { AirflowKind }
 import ./edits { Building, Edit, NodeKind, Pick, edited, picked }
 import ./model { Answer, Model }
-import ./samples { bottom_up, flat, flat_with_flow, office, room }
+import ./samples { house, house_bottom_up, house_with_flow, office, room }
 
 fn first_review() -> Review { Review { revision: 1, authors: Set.of(["ann"]) } }
 
@@ -11,29 +11,29 @@ fn Review.try_piece(edit self, design: Design, text: Str, by: Str = "rita") -> R
   @approve(design, pieces.all_faults(design), piece, approval)
 }
 
-fn approved_flat() -> Review {
+fn approved_house() -> Review {
   var review = first_review()
-  for piece in bottom_up { expect review.try_piece(flat(), piece) is none }
+  for piece in house_bottom_up { expect review.try_piece(house(), piece) is none }
   review
 }
 
 test "a balanced design is approved from its rooms up, and each piece only once" {
-  var review = approved_flat()
-  expect review.try_piece(flat(), "system") == :already_approved
-  expect review.try_piece(flat(), "room:riser") == :no_such_piece
+  var review = approved_house()
+  expect review.try_piece(house(), "system") == :already_approved
+  expect review.try_piece(house(), "room:riser") == :no_such_piece
 }
 
 test "a branch waits for what it serves" {
   var review = first_review()
-  expect review.try_piece(flat(), "branch:east") == :waiting_for([:room("bedroom")])
-  expect review.try_piece(flat(), "room:bedroom") is none
-  expect review.try_piece(flat(), "branch:east") is none
-  expect review.try_piece(flat(), "branch:trunk") == :waiting_for([:branch("west")])
+  expect review.try_piece(house(), "branch:east") == :waiting_for([:room("bedroom")])
+  expect review.try_piece(house(), "room:bedroom") is none
+  expect review.try_piece(house(), "branch:east") is none
+  expect review.try_piece(house(), "branch:trunk") == :waiting_for([:branch("west")])
 }
 
 test "an imbalance stops each piece that covers it, and no other" {
   var review = first_review()
-  design = flat_with_flow("study-vent", 15)
+  design = house_with_flow("study-vent", 15)
   found = Imbalance { node: "study", air_in: 20, air_out: 15, difference: 5 }
   for piece in ["room:study", "branch:west", "branch:trunk", "system"] {
     expect review.try_piece(design, piece) == :unbalanced([found])
@@ -45,51 +45,51 @@ test "an imbalance stops each piece that covers it, and no other" {
 
 test "nobody approves their own work, or any revision but the latest" {
   var review = first_review()
-  expect review.try_piece(flat(), "room:study", by: "ann") == :own_work
+  expect review.try_piece(house(), "room:study", by: "ann") == :own_work
   stale = Approval { by: "rita", revision: each(0, 2), at: Moment.epoch() }
-  expect review.approve(flat(), [], :room("study"), stale) == :outdated
+  expect review.approve(house(), [], :room("study"), stale) == :outdated
 }
 
 test "where several refusals apply, the first is given" {
-  var review = approved_flat()
+  var review = approved_house()
   stale = Approval { by: "ann", revision: 0, at: Moment.epoch() }
-  expect review.approve(flat(), [], :room("attic"), stale) == :own_work
-  expect review.approve(flat(), [], :room("attic"), Approval { ..stale, by: "rita" }) == :outdated
-  expect review.approve(flat(), [], :room("study"), Approval { ..stale, by: "rita" }) == :outdated
+  expect review.approve(house(), [], :room("attic"), stale) == :own_work
+  expect review.approve(house(), [], :room("attic"), Approval { ..stale, by: "rita" }) == :outdated
+  expect review.approve(house(), [], :room("study"), Approval { ..stale, by: "rita" }) == :outdated
 }
 
 fn Review.standing(self) -> List<Text> { @approvals.keys().map(piece => "{piece}") }
 
 test "a change to a room withdraws all that's built on it, and leaves the rest" {
-  var review = approved_flat()
-  withdrawn = review.revise(flat(), flat_with_flow("study-vent", 20.1), "bo")
+  var review = approved_house()
+  withdrawn = review.revise(house(), house_with_flow("study-vent", 20.1), "bo")
   expect review.standing() == ["room:bedroom", "room:bathroom", "branch:east", "branch:exhaust"]
   expect withdrawn.has(Withdrawal { piece: :room("study"), built_on: none })
   expect withdrawn.has(Withdrawal { piece: :branch("trunk"), built_on: :branch("west") })
 }
 
 test "a change to the trunk leaves the rooms and the smaller branches" {
-  var review = approved_flat()
-  _ = review.revise(flat(), flat_with_flow("intake", 50.1), "bo")
-  expect review.standing() == bottom_up[..6]
+  var review = approved_house()
+  _ = review.revise(house(), house_with_flow("intake", 50.1), "bo")
+  expect review.standing() == house_bottom_up[..6]
 }
 
 test "undoing a change doesn't bring an approval back" {
-  var review = approved_flat()
-  _ = review.revise(flat(), flat_with_flow("study-vent", 1), "bo")
-  expect review.revise(flat_with_flow("study-vent", 1), flat(), "bo") == []
+  var review = approved_house()
+  _ = review.revise(house(), house_with_flow("study-vent", 1), "bo")
+  expect review.revise(house_with_flow("study-vent", 1), house(), "bo") == []
   expect not review.approvals.has(:room("study"))
 }
 
 test "a colleague's later revision doesn't let an author approve" {
   var review = first_review()
-  _ = review.revise(flat_with_flow("study-vent", 1), flat(), "bo")
-  expect review.try_piece(flat(), "room:study", by: each("ann", "bo")) == :own_work
+  _ = review.revise(house_with_flow("study-vent", 1), house(), "bo")
+  expect review.try_piece(house(), "room:study", by: each("ann", "bo")) == :own_work
 }
 
 test "a rejection withdraws the piece and all that's built on it" {
-  var review = approved_flat()
-  expect review.reject(flat(), :branch("east")) == [
+  var review = approved_house()
+  expect review.reject(house(), :branch("east")) == [
     Withdrawal { piece: :branch("east"), built_on: none },
     Withdrawal { piece: :branch("trunk"), built_on: :branch("east") },
     Withdrawal { piece: :system, built_on: :branch("east") },
@@ -197,7 +197,7 @@ test "the answers match the slow model's even if the design has faults" (
 }
 
 test "whichever airflow has the wrong kind, only rooms are approved" {
-  design = edited(each(flat(), office()), [:change_kind(each(0..10), each(AirflowKind.all))])
+  design = edited(each(house(), office()), [:change_kind(each(0..10), each(AirflowKind.all))])
   var review = first_review(), model = Model { design }
   approve_in_both(edit review, edit model)
   expect model.is_valid() or review.standing().all(piece => piece.starts_with("room:"))
@@ -205,7 +205,7 @@ test "whichever airflow has the wrong kind, only rooms are approved" {
 
 // Generated steps could miss one of these.
 test "adding, removing, annotating or converting any one node matches the slow model" {
-  var (review, model) = approved_building(each(Building.flat, :office))
+  var (review, model) = approved_building(each(Building.house, :office))
   node = each(0..8)
   changes: List<Edit> = [:remove_node(node, false), :note_on_node(node, true)]
     + NodeKind.all.flat_map(kind => [Edit.add_node(node, kind, 0), :turn_into(node, kind, 0)])

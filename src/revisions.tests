@@ -1,10 +1,10 @@
 import ./review { Review }
-import ./samples { flat }
+import ./samples { house }
 
 // No request can save such a design now, but one could before a duct's kind was checked.
 test "a copy of a design that was saved with a fault is refused" {
   empty = Design { tolerance: 0.5 }
-  var state = State {}, mislabeled = flat()
+  var state = State {}, mislabeled = house()
   mislabeled.airflows["west-duct"].kind = :extract
   for id in ["source", "target"] {
     state.roles.insert((id, "ann"), :engineer)

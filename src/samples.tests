@@ -9,11 +9,11 @@ pub fn airflow(kind: AirflowKind, from: Name, to: Name, flow: Flow) -> Airflow {
   Airflow { kind, from, to, flow, note: none }
 }
 
-// A flat that balances exactly. The branch "trunk" reaches its rooms only through two others.
+// A house that balances exactly. The branch "trunk" reaches its rooms only through two others.
 //
 //   outdoors > supply-fan > riser > east-tee > bedroom > bathroom > exhaust-fan > outdoors
 //                                 > west-tee > study > outdoors
-pub fn flat() -> Design {
+pub fn house() -> Design {
   Design {
     tolerance: 0.5,
     nodes: Map.of_pairs([
@@ -41,14 +41,14 @@ pub fn flat() -> Design {
   }
 }
 
-pub fn flat_with_flow(name: Name, flow: Flow) -> Design {
-  var changed = flat()
+pub fn house_with_flow(name: Name, flow: Flow) -> Design {
+  var changed = house()
   changed.airflows[name].flow = flow
   changed
 }
 
-// The flat's pieces, each after those that it builds on.
-pub const bottom_up: List<Text> = [
+// The house's pieces, each after those that it builds on.
+pub const house_bottom_up: List<Text> = [
   "room:bedroom", "room:bathroom", "room:study", "branch:east", "branch:west", "branch:exhaust",
   "branch:trunk", "system",
 ]
@@ -74,7 +74,7 @@ pub fn noted_flat(flow: Flow, vent: Flow) -> Design {
   design
 }
 
-// An office that balances exactly, and has what the flat lacks: a ring duct, a room that's named
+// An office that balances exactly, and has what the house lacks: a ring duct, a room that's named
 // like a branch, extract through two branches, and a plenum that two branches build on. Air only
 // passes through the plenum as it would through a room, so it can become one with no other change.
 //

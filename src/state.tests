@@ -1,19 +1,19 @@
 // These tests break each rule in `State.rules` on purpose. The routes never do, so nothing else
 // would notice if a rule were weakened.
 import ./design { Name }
-import ./samples { flat, flat_with_flow }
+import ./samples { house, house_with_flow }
 
 // Ann has saved revision 1 of the project "p", and Rita has approved its bedroom.
 fn start() -> State {
   var state = State {}, review = Review()
-  _ = review.revise(Design { tolerance: 0.5 }, flat(), "ann")
+  _ = review.revise(Design { tolerance: 0.5 }, house(), "ann")
   state.users.insert("ann", User { token_hash: "hash" })
   state.roles.insert(("p", "ann"), :engineer)
   state.roles.insert(("p", "rita"), :reviewer)
   state.roles.insert(("p", "ian"), :installer)
-  state.projects.insert("p", Project { name: "Flat", review })
+  state.projects.insert("p", Project { name: "House", review })
   state.revisions.insert(("p", 1), Revision { by: "ann", at: Moment.epoch() })
-  state.designs.insert(("p", 1), flat())
+  state.designs.insert(("p", 1), house())
   approve(edit state, "bedroom", "rita")
   state
 }
@@ -31,12 +31,12 @@ fn store(edit state: State, new: Decision) {
 fn add_approval(edit state: State, room: Name, by: Str) {
   approval = Approval { by, revision: 1, at: Moment.epoch() }
   edit_review(edit state, review => {
-    expect review.approve(flat(), [], :room(room), approval) is none
+    expect review.approve(house(), [], :room(room), approval) is none
   })
 }
 
 fn take_approval(edit state: State, room: Name) {
-  edit_review(edit state, review => { _ = review.reject(flat(), :room(room)) })
+  edit_review(edit state, review => { _ = review.reject(house(), :room(room)) })
 }
 
 // This does all that the route does.
@@ -46,7 +46,7 @@ fn approve(edit state: State, room: Name, by: Str) {
   announce(edit state)
 }
 
-fn announce(edit state: State) { state.announce("p", state.decision_count("p"), flat()) }
+fn announce(edit state: State) { state.announce("p", state.decision_count("p"), house()) }
 
 // Returns the name of the first rule that this edit breaks, or "".
 fn broken_by(user: Str, make_edit: fn(edit State)) -> Text { broken_from(start(), user, make_edit) }
@@ -73,7 +73,7 @@ test "users stay, and only the administrator changes them or their roles" {
 
 test "history is never rewritten" {
   rule = "history is never rewritten"
-  expect broken_by("ann", state => state.designs.put(("p", 1), flat_with_flow("door", 1))) == rule
+  expect broken_by("ann", state => state.designs.put(("p", 1), house_with_flow("door", 1))) == rule
   expect broken_by("ann", state => state.revisions.remove(("p", 1))) == rule
   expect broken_by("rita", state => state.decisions.put(("p", 1), decision(:approved))) == rule
 }
@@ -81,7 +81,7 @@ test "history is never rewritten" {
 // This does all that the route does.
 fn revise(edit state: State, next: Design, by: Str) {
   var project = state.projects.get("p") else panic("the project is missing")
-  withdrawals = project.review.revise(flat(), next, by)
+  withdrawals = project.review.revise(house(), next, by)
   state.record_withdrawals(saved_state.fake_tx(by, Moment.epoch()), "p", edit project, withdrawals)
   state.revisions.insert(("p", 2), Revision { by, at: Moment.epoch() })
   state.designs.insert(("p", 2), next)
@@ -92,7 +92,7 @@ fn revise(edit state: State, next: Design, by: Str) {
 test "a revision is credited to whoever saves it" {
   rule = "whoever revises a design is its author for good"
   for (user, expected) in [("ann", ""), ("rita", rule)] {
-    expect broken_by(user, state => revise(edit state, flat_with_flow("door", 1), "ann"))
+    expect broken_by(user, state => revise(edit state, house_with_flow("door", 1), "ann"))
       == expected
   }
 
@@ -102,16 +102,16 @@ test "a revision is credited to whoever saves it" {
 test "a revision is stored whole, under the next number, with its true author and time" {
   rule = "each revision is stored in turn, as it was made"
   fair = Revision { by: "ann", at: Moment.epoch() }
-  expect broken_by("ann", state => state.designs.insert(("p", 2), flat())) == rule
+  expect broken_by("ann", state => state.designs.insert(("p", 2), house())) == rule
   expect broken_by("ann", state => state.revisions.insert(("p", 2), fair)) == rule
   expect broken_by("ann", state => {
-    revise(edit state, flat(), "ann")
+    revise(edit state, house(), "ann")
     match each(0..5) {
       0 => state.designs.remove(("p", 2))
       1 => state.revisions.remove(("p", 2))
       2 => state.revisions.put(("p", 2), Revision { ..fair, by: "rita" })
       3 => state.revisions.put(("p", 2), Revision { ..fair, at: Moment.epoch() - 1h })
-      else => edit_review(edit state, review => { _ = review.revise(flat(), flat(), "ann") })
+      else => edit_review(edit state, review => { _ = review.revise(house(), house(), "ann") })
     }
   }) == rule
 }
@@ -135,9 +135,9 @@ test "reviewers decide, and engineers revise" {
     expect broken_by(user, state => store(edit state, decision(:rejected, by: user))) == rule
   }
 
-  expect broken_by("ann", state => revise(edit state, flat(), "ann")) == ""
+  expect broken_by("ann", state => revise(edit state, house(), "ann")) == ""
   for user in ["rita", "ian", "outsider"] {
-    expect broken_by(user, state => revise(edit state, flat(), user))
+    expect broken_by(user, state => revise(edit state, house(), user))
       == "only a project's engineers, or the administrator, revise it"
   }
 }
@@ -224,14 +224,14 @@ test "a withdrawal needs a cause, and a rejection needs a reviewer" {
 }
 
 test "an engineer can't widen the tolerance, and the administrator can't change anything else" {
-  wider = Design { ..flat(), tolerance: 9 }
+  wider = Design { ..house(), tolerance: 9 }
   expect broken_by("Administrator", state => revise(edit state, wider, "Administrator")) == ""
   expect broken_by("ann", state => revise(edit state, wider, "ann"))
     == "only the administrator sets a tolerance"
 
-  var emptier = flat()
+  var emptier = house()
   emptier.nodes.swap_remove("study")
-  other = each(flat_with_flow("door", 1), emptier)
+  other = each(house_with_flow("door", 1), emptier)
   expect broken_by("Administrator", state => revise(edit state, other, "Administrator"))
     == "only a project's engineers change its nodes and airflows"
 }
@@ -293,6 +293,6 @@ test "no notice is lost, left out or made up" {
 
   expect broken_by(
     "rita",
-    state => state.board.follow("p", [decision(:withdrawn, "bedroom")], flat()),
+    state => state.board.follow("p", [decision(:withdrawn, "bedroom")], house()),
   ) == rule
 }

@@ -178,7 +178,7 @@ test "the whole server agrees with the slow model" (building: Building, actions:
   with_server(() => {
     team = new_team()
     other = Team { ..new_team("other", tolerance: 5), engineer: team.engineer }
-    set_role(other.path, "flat-engineer", "engineer")
+    set_role(other.path, "home-engineer", "engineer")
     empty = Design { tolerance: 0.5 }
     var expected = Expected { model: Model { design: empty }, designs: [empty] }
     team.expect_revision(edit expected, Design { ..building.design(), tolerance: 0.5 })
@@ -205,7 +205,7 @@ test "the whole server agrees with the slow model" (building: Building, actions:
           expect reply.status() == if pieces.has(piece) { 201 } else { 404 }
           if pieces.has(piece) {
             expected.rejections[piece] =
-              rejection_json("flat-reviewer", expected.revision(), "reason {at}", reply)
+              rejection_json("home-reviewer", expected.revision(), "reason {at}", reply)
           }
 
           was = copy expected.model

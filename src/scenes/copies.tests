@@ -2,7 +2,7 @@
 import tasks
 import server/scenarios { kill, start }
 import /src/design { Airflows, Nodes }
-import /src/samples { flat, noted_flat }
+import /src/samples { house, noted_flat }
 import ./helpers {
   Team, admin, decoded, headlines, new_member, new_team, refusal_in, set_role, with_server,
 }
@@ -112,13 +112,13 @@ test "when copies and a revision start from the same one, only one is saved" {
   with_server(() => {
     (a, b) = two_projects()
     statuses = simulate(only: [], () => tasks.map_index(3, i => {
-      reply = if i == 0 { b.submit(flat(), 0) } else { b.copy_from(a.id(), i, based_on: 0) }
+      reply = if i == 0 { b.submit(house(), 0) } else { b.copy_from(a.id(), i, based_on: 0) }
       reply.status()
     }))
 
     expect statuses.sorted() == [201, 409, 409]
     saved = decoded<Airflows>(b.reviewer.get("{b.path}/revisions/1"), "airflows")
-    for i, design in [flat(), noted_flat(30, 25), noted_flat(30, 30)] {
+    for i, design in [house(), noted_flat(30, 25), noted_flat(30, 30)] {
       expect (saved == design.airflows) == (statuses[i] == 201)
     }
   })

@@ -3,14 +3,14 @@ import server/access_test { Customer }
 import server/request_search
 import server/scenarios
 import /src/design { Room }
-import /src/samples { flat }
+import /src/samples { house }
 import ./helpers { admin, new_member, new_team, with_server }
 
 with scenarios
 
 fn set_up_customer(name: Str) -> Customer {
   team = new_team(name)
-  var design = flat()
+  var design = house()
   design.nodes["study"] = :room(Room { note: "{name}'s study" })
   _ = team.submit(design, 0)
   _ = team.approve("room:study", 1)

@@ -4,7 +4,7 @@ import server/scenarios { Reply, TestClient, as_user }
 import /src/design { Design, Flow, Name }
 import /src/main
 import /src/review { Approval }
-import /src/samples { bottom_up, flat, small_flat }
+import /src/samples { house, house_bottom_up, small_flat }
 
 // The server and its users.
 
@@ -38,7 +38,7 @@ pub fn new_member(path: Str, name: Str, role: Str) -> TestClient {
 // A new project, with a member in each role. Their names begin with the project's.
 pub data Team { path: Text, engineer: TestClient, reviewer: TestClient, installer: TestClient }
 
-pub fn new_team(name: Str = "flat", tolerance: Flow = 0.5) -> Team {
+pub fn new_team(name: Str = "home", tolerance: Flow = 0.5) -> Team {
   body = json.object().put("name", name).put("tolerance", tolerance)
   id = admin().post("/projects", body.finish()).text_at("id")
   path = "/projects/{id}"
@@ -50,14 +50,14 @@ pub fn new_team(name: Str = "flat", tolerance: Flow = 0.5) -> Team {
   }
 }
 
-pub fn team_with_approved_flat() -> Team {
+pub fn team_with_approved_house() -> Team {
   team = new_team()
-  expect team.submit(flat(), 0).status() == 201
-  for piece in bottom_up { expect team.approve(piece, 1).status() == 201 }
+  expect team.submit(house(), 0).status() == 201
+  for piece in house_bottom_up { expect team.approve(piece, 1).status() == 201 }
   team
 }
 
-pub fn team_with_small_flat(name: Str = "flat") -> Team {
+pub fn team_with_small_flat(name: Str = "home") -> Team {
   team = new_team(name)
   expect team.submit(small_flat(30), 0).status() == 201
   team.approve_all(["room:bedroom", "room:bathroom", "branch:main", "system"], 1)

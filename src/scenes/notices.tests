@@ -84,7 +84,7 @@ fn Team.marks(self) -> Reply { @engineer.get("{@path}/acknowledgements") }
 test "each installer has a mark, which only rises, and outlasts leaving and a crash" {
   with_server(() => {
     team = team_with_small_flat()
-    set_role(team.path, "flat-installer", "reviewer")
+    set_role(team.path, "home-installer", "reviewer")
     ivy = new_member(team.path, "ivy", "installer")
     ian = new_member(team.path, "ian", "installer")
     _ = team.submit(small_flat(40), 1)

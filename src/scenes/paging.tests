@@ -2,7 +2,7 @@
 import server/scenarios
 import /src/samples { small_flat }
 import ./helpers {
-  admin, all_stopped, headlines, new_team, set_role, team_with_approved_flat, team_with_small_flat,
+  admin, all_stopped, headlines, new_team, set_role, team_with_approved_house, team_with_small_flat,
   with_server,
 }
 
@@ -10,8 +10,8 @@ with scenarios
 
 test "a list has the same items when it's read one at a time" {
   with_server(() => {
-    (team, _, school) = (team_with_approved_flat(), new_team("shop"), new_team("school"))
-    set_role(school.path, "flat-reviewer", "installer")
+    (team, _, school) = (team_with_approved_house(), new_team("shop"), new_team("school"))
+    set_role(school.path, "home-reviewer", "installer")
     for (person, path, count) in [
       (admin(), "{team.path}/revisions", 2),
       (team.reviewer, "{team.path}/decisions", 8),

@@ -4,7 +4,7 @@ import server/scenarios { TestClient, anonymous }
 import server/two_worlds
 import /src/design { Design }
 import /src/edits { edited }
-import /src/samples { flat, flat_with_flow, room, small_flat }
+import /src/samples { house, house_with_flow, room, small_flat }
 import ./helpers {
   Team, admin, all_stopped, headlines, new_team, set_role, team_with_small_flat, with_server,
 }
@@ -13,7 +13,7 @@ with scenarios
 
 // This leaves the study and the west branch as they were.
 fn secret_draft() -> Design {
-  var draft = flat_with_flow("door", 1)
+  var draft = house_with_flow("door", 1)
   draft.nodes["vault"] = room()
   draft.nodes["riser"] = samples.fan("plant")
   draft.airflows.swap_remove("roof")
@@ -24,7 +24,7 @@ fn secret_draft() -> Design {
 fn try_every_write(team: Team, person: TestClient) {
   stranger = Team { ..team, engineer: person, reviewer: person }
   for revision in 1..=3 {
-    _ = stranger.submit(flat(), revision)
+    _ = stranger.submit(house(), revision)
     _ = stranger.copy_from(team.id(), revision, based_on: revision)
     for piece in ["room:bedroom", "room:vault"] {
       _ = stranger.approve(piece, revision)
@@ -37,13 +37,13 @@ test "an installer can't tell that unapproved work was saved or rejected" {
   set_time_limit(5m)
   two_worlds.run(with_server, worlds => {
     team = new_team()
-    expect team.submit(flat(), 0).status() == 201
+    expect team.submit(house(), 0).status() == 201
     for piece in ["room:study", "branch:west"] { expect team.approve(piece, 1).status() == 201 }
 
     _ = worlds.secretly(owner: team.engineer, outsiders: [team.installer], () => {
       expect team.submit(secret_draft(), 1).json_at("withdrawn") == "[]"
       expect team.reject("room:vault", 2).status() == 201
-      saved = team.submit(edited(flat_with_flow("door", 2), [:reverse_order]), 2)
+      saved = team.submit(edited(house_with_flow("door", 2), [:reverse_order]), 2)
       expect saved.json_at("withdrawn") == "[]"
       saved
     })
@@ -84,9 +84,9 @@ test "an installer can't tell why approvals went, or what the drafts were" {
 test "an outsider can't tell that a project exists, or what's done in it" {
   set_time_limit(5m)
   two_worlds.run(with_server, worlds => {
-    (home, school) = (new_team("flat"), new_team("school"))
+    (home, school) = (new_team("home"), new_team("school"))
     added = worlds.secretly(owner: admin(), outsiders: [school.reviewer, anonymous()], () => {
-      expect home.submit(flat(), 0).status() == 201
+      expect home.submit(house(), 0).status() == 201
       expect home.approve("room:study", 1).status() == 201
       expect home.reject("room:bedroom", 1).status() == 201
       expect admin().put("{home.path}/tolerance", `{"tolerance":1}`).status() == 201
@@ -102,10 +102,10 @@ test "an outsider can't tell that a project exists, or what's done in it" {
 test "trying to copy from a project tells its installers and outsiders nothing" {
   set_time_limit(5m)
   two_worlds.run(with_server, worlds => {
-    (home, school) = (new_team("flat"), new_team("school"))
-    set_role(school.path, "flat-installer", "engineer")
+    (home, school) = (new_team("home"), new_team("school"))
+    set_role(school.path, "home-installer", "engineer")
     outsiders = [home.installer, school.engineer]
-    _ = worlds.secretly(owner: home.engineer, outsiders: outsiders, () => home.submit(flat(), 0))
+    _ = worlds.secretly(owner: home.engineer, outsiders: outsiders, () => home.submit(house(), 0))
     for engineer in outsiders {
       for revision in 0..=2 {
         _ = Team { ..school, engineer }.copy_from(home.id(), revision, based_on: 0)

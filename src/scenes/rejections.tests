@@ -1,9 +1,9 @@
 // Rejections: what they withdraw, their reasons, and how the overview shows them.
 import tasks
 import server/scenarios { kill, start, wait }
-import /src/samples { flat, noted_flat, small_flat }
+import /src/samples { house, noted_flat, small_flat }
 import ./helpers {
-  Team, new_member, new_team, rejection_json, set_role, team_with_approved_flat,
+  Team, new_member, new_team, rejection_json, set_role, team_with_approved_house,
   team_with_small_flat, with_server,
 }
 
@@ -11,7 +11,7 @@ with scenarios
 
 test "a rejection is recorded with its reason, and takes back what was built on the piece" {
   with_server(() => {
-    team = team_with_approved_flat()
+    team = team_with_approved_house()
     expect team.reject("branch:east", 0).text_at("error") == "outdated_revision"
     expect team.reject("branch:north", 1).text_at("error") == "no_such_piece"
     expect team.reject("branch:east", 1).int_at("number") == 9
@@ -53,7 +53,7 @@ const white_space = "\t\n\u{b}\u{c}\r \u{85}\u{a0}\u{1680}\u{2000}\u{2001}\u{200
 test "a rejection's comment is kept as it was sent, if it has anything but white space" {
   with_server(() => {
     team = new_team()
-    _ = team.submit(flat(), 0)
+    _ = team.submit(house(), 0)
     expect team.reject("system", 1, white_space).status() == 400
     for other in "x\u{0}\u{8}\u{e}\u{1f}\u{84}\u{ad}\u{180e}\u{200b}\u{2060}\u{3001}\u{feff}".chars {
       comment = "{white_space}{other}{white_space}"
@@ -87,7 +87,7 @@ test "the overview shows a piece's newest rejection, until it's approved" {
 test "a rejection stays with its own piece and project, even if the piece goes and comes back" {
   with_server(() => {
     (team, other) = (team_with_small_flat(), new_team("other"))
-    shown = rejection_json("flat-reviewer", 1, "too noisy", team.reject("room:bedroom", 1))
+    shown = rejection_json("home-reviewer", 1, "too noisy", team.reject("room:bedroom", 1))
     expect team.standing() == ["room:bathroom"]
     expect team.rejections() == Map.of_pairs([("room:bedroom", shown)])
 
@@ -104,7 +104,7 @@ test "a rejection stays with its own piece and project, even if the piece goes a
 test "when an approval and rejections race, the overview agrees with the last of them" {
   with_server(() => {
     team = new_team()
-    _ = team.submit(flat(), 0)
+    _ = team.submit(house(), 0)
     replies = simulate(only: [], () => tasks.map_index(3, i => {
       if i == 0 { team.approve("room:study", 1) } else { team.reject("room:study", 1, "no {i}") }
     }))
@@ -113,7 +113,7 @@ test "when an approval and rejections race, the overview agrees with the last of
     if last == 0 {
       expect team.rejections().is_empty()
     } else {
-      shown = rejection_json("flat-reviewer", 1, "no {last}", replies[last])
+      shown = rejection_json("home-reviewer", 1, "no {last}", replies[last])
       expect team.rejections() == Map.of_pairs([("room:study", shown)])
     }
   })

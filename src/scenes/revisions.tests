@@ -1,23 +1,23 @@
 // Saving and reading the revisions of a design.
 import tasks
 import server/scenarios { kill, start }
-import /src/samples { airflow, flat, flat_with_flow }
-import ./helpers { Team, admin, new_team, team_with_approved_flat, with_server }
+import /src/samples { airflow, house, house_with_flow }
+import ./helpers { Team, admin, new_team, team_with_approved_house, with_server }
 
 with scenarios
 
 test "every revision is kept, even one that doesn't balance" {
   with_server(() => {
     team = new_team()
-    expect team.submit(flat_with_flow("study-vent", 15), 0).json_at("imbalances")
+    expect team.submit(house_with_flow("study-vent", 15), 0).json_at("imbalances")
       == `[{"node":"study","air_in":20.00,"air_out":15.00,"difference":5.00}]`
-    expect team.submit(flat(), 1).int_at("revision") == 2
+    expect team.submit(house(), 1).int_at("revision") == 2
     kill()
     start([])
 
     first = team.reviewer.get("{team.path}/revisions/1")
     expect first.json_at("airflows.study-vent.flow") == "15.00"
-    expect first.text_at("by") == "flat-engineer"
+    expect first.text_at("by") == "home-engineer"
     expect team.reviewer.get("{team.path}/revisions/3").status() == 404
     expect team.installer.get("{team.path}/revisions/1").status() == 403
 
@@ -30,19 +30,19 @@ test "every revision is kept, even one that doesn't balance" {
 test "a new tolerance makes a revision, and an unchanged design doesn't" {
   with_server(() => {
     team = new_team()
-    expect team.submit(flat(), 0).status() == 201
-    again = team.submit(flat(), 1)
+    expect team.submit(house(), 0).status() == 201
+    again = team.submit(house(), 1)
     expect again.status() == 200 and again.int_at("revision") == 1
     expect team.engineer.put("{team.path}/tolerance", `{"tolerance":9}`).status() == 403
     expect admin().put("{team.path}/tolerance", `{"tolerance":9}`).int_at("revision") == 2
-    expect team.submit(flat_with_flow("study-vent", 15), 2).json_at("imbalances") == "[]"
+    expect team.submit(house_with_flow("study-vent", 15), 2).json_at("imbalances") == "[]"
   })
 }
 
 test "a design with faults is refused, and isn't saved" {
   with_server(() => {
     team = new_team()
-    var broken = flat()
+    var broken = house()
     broken.airflows["stray"] = airflow(:supply, "riser", "attic", 1)
     broken.airflows["back"] = airflow(:supply, "east-tee", "riser", 1)
     refusal = team.submit(broken, 0)
@@ -67,7 +67,7 @@ test "a design with faults is refused, and isn't saved" {
 test "a supply duct that's entered as extract is refused, and so is the reverse" {
   with_server(() => {
     team = new_team()
-    var (supply_side, extract_side) = (flat(), samples.office())
+    var (supply_side, extract_side) = (house(), samples.office())
     supply_side.airflows["west-duct"].kind = :extract
     extract_side.airflows["stack"].kind = :supply
     for (design, duct) in [(supply_side, "west-duct"), (extract_side, "stack")] {
@@ -81,7 +81,7 @@ test "a supply duct that's entered as extract is refused, and so is the reverse"
 test "when two revisions start from the same one, only one is saved" {
   with_server(() => {
     team = new_team()
-    designs = [flat(), flat_with_flow("door", 1)]
+    designs = [house(), house_with_flow("door", 1)]
     statuses =
       simulate(only: [], () => tasks.map_index(2, i => team.submit(designs[i], 0).status()))
     expect statuses.sorted() == [201, 409]
@@ -92,9 +92,9 @@ test "when two revisions start from the same one, only one is saved" {
 test "whatever fails, a revision and its withdrawals are saved together, and once" {
   set_time_limit(5m)
   with_server(() => {
-    team = team_with_approved_flat()
+    team = team_with_approved_house()
     retrying = Team { ..team, engineer: team.engineer.with_header("idempotency-key", "k") }
-    change = flat_with_flow("study-vent", 1)
+    change = house_with_flow("study-vent", 1)
     reply = simulate(() => retrying.submit(change, 1))
 
     is_saved = team.reviewer.get(team.path).int_at("revision") == 2

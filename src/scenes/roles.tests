@@ -1,7 +1,7 @@
 // Who may do what, and when the role is checked.
 import server/scenarios { TestClient, anonymous }
 import /src/edits { Pick }
-import /src/samples { flat, flat_with_flow, small_flat }
+import /src/samples { house, house_with_flow, small_flat }
 import ./helpers {
   Team, admin, new_team, new_user, refusal_in, set_role, team_with_small_flat, with_server,
 }
@@ -10,16 +10,16 @@ with scenarios
 
 test "people see a project only while they're members of it" {
   with_server(() => {
-    (home, school) = (new_team("flat"), new_team("school"))
+    (home, school) = (new_team("home"), new_team("school"))
     details = home.installer.get(home.path)
     expect details.json_at("tolerance") == "0.50"
-    expect details.text_at("members.flat-reviewer") == "reviewer"
+    expect details.text_at("members.home-reviewer") == "reviewer"
     expect home.installer.get("/projects").int_at("items.size") == 1
     expect home.reviewer.get("/projects").int_at("items.0.revision") == 0
     expect admin().get("/projects").int_at("items.size") == 2
     expect school.engineer.get(home.path).status() == 404
 
-    expect admin().delete("{home.path}/members/flat-installer").status() == 204
+    expect admin().delete("{home.path}/members/home-installer").status() == 204
     expect home.installer.get(home.path).status() == 404
     expect home.installer.get("/projects").int_at("items.size") == 0
   })
@@ -28,7 +28,7 @@ test "people see a project only while they're members of it" {
 test "a member can't change their own role" {
   with_server(() => {
     team = new_team()
-    expect team.engineer.put("{team.path}/members/flat-engineer", `{"role":"reviewer"}`).status()
+    expect team.engineer.put("{team.path}/members/home-engineer", `{"role":"reviewer"}`).status()
       == 403
   })
 }
@@ -36,9 +36,9 @@ test "a member can't change their own role" {
 test "only an engineer submits a design, and only a reviewer decides on it" {
   with_server(() => {
     team = new_team()
-    _ = team.submit(flat(), 0)
+    _ = team.submit(house(), 0)
     for other in [team.reviewer, team.installer, admin()] {
-      expect Team { ..team, engineer: other }.submit(flat_with_flow("door", 1), 1).status() == 403
+      expect Team { ..team, engineer: other }.submit(house_with_flow("door", 1), 1).status() == 403
     }
 
     for other in [team.engineer, team.installer, admin()] {
@@ -143,12 +143,12 @@ test "an engineer who becomes an installer can't have an old reply repeated" {
   with_server(() => {
     team = new_team()
     retrying = Team { ..team, engineer: team.engineer.with_header("idempotency-key", "k") }
-    draft = flat_with_flow("study-vent", 1)
+    draft = house_with_flow("study-vent", 1)
     for _ in 0..2 {
       expect retrying.submit(draft, 0).text_at("imbalances.0.node") == "study"
     }
 
-    set_role(team.path, "flat-engineer", "installer")
+    set_role(team.path, "home-engineer", "installer")
     expect not retrying.submit(draft, 0).contains("study")
   })
 }
@@ -156,16 +156,16 @@ test "an engineer who becomes an installer can't have an old reply repeated" {
 test "a reviewer who is demoted or removed can't have an old reply repeated" {
   with_server(() => {
     team = new_team()
-    _ = team.submit(flat(), 0)
+    _ = team.submit(house(), 0)
     retrying = Team { ..team, reviewer: team.reviewer.with_header("idempotency-key", "k") }
     for _ in 0..2 {
       expect retrying.reject("room:study", 1).int_at("number") == 1
     }
 
     if each(false, true) {
-      set_role(team.path, "flat-reviewer", "installer")
+      set_role(team.path, "home-reviewer", "installer")
     } else {
-      expect admin().delete("{team.path}/members/flat-reviewer").status() == 204
+      expect admin().delete("{team.path}/members/home-reviewer").status() == 204
     }
 
     expect retrying.reject("room:study", 1).text_at("error") == "already_done"

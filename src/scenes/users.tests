@@ -1,7 +1,7 @@
 // Users and their tokens.
 import tasks
 import server/scenarios { anonymous, as_user, kill, start, wait }
-import /src/samples { flat }
+import /src/samples { house }
 import ./helpers { Team, admin, admin_token, new_team, new_user, with_server }
 
 with scenarios
@@ -43,9 +43,9 @@ test "a write that's under way when its token is revoked saves nothing" {
     team = new_team()
     slow = Team { ..team, engineer: team.engineer.with_slow_body(10s) }
     replies = tasks.map_index(2, i => {
-      if i == 0 { return slow.submit(flat(), 0) }
+      if i == 0 { return slow.submit(house(), 0) }
       wait(5s)
-      admin().delete("/users/flat-engineer/token")
+      admin().delete("/users/home-engineer/token")
     })
 
     expect replies[0].status() == 401
