@@ -1,6 +1,6 @@
 import ./pieces { Piece }
 import ./review { Review }
-import ./samples { small_flat }
+import ./samples { flat }
 import ./state { Decision, Project, Verdict }
 
 // These all have the same time, so that can't be what tells one request from the next.
@@ -33,7 +33,7 @@ test "each request's notices are sorted by themselves, wherever a batch ends" {
       at: Moment.epoch(),
     })
 
-    state.designs.put(("p", revision), small_flat(30))
+    state.designs.put(("p", revision), flat(30))
   }
 
   state.projects.put("p", project)

@@ -53,26 +53,25 @@ pub const house_bottom_up: List<Text> = [
   "branch:trunk", "system",
 ]
 
-// The flat in README.md, with every flow at this rate.
-pub fn small_flat(flow: Flow, bathroom: Name = "bathroom") -> Design {
+// The flat in README.md, with every flow at this rate unless the vent is given its own.
+pub fn flat(flow: Flow, vent: Flow? = none, bathroom: Name = "bathroom") -> Design {
   Design {
     tolerance: 0.5,
-    nodes: Map.of_pairs([("fan", fan("main")), ("bedroom", room()), (bathroom, room())]),
+    nodes: Map.of_pairs([
+      ("fan", fan("main")),
+      ("bedroom", room()),
+      (bathroom, :room(Room { note: "no window" })),
+    ]),
     airflows: Map.of_pairs([
       ("intake", airflow(:supply, "outdoors", "fan", flow)),
       ("grille", airflow(:supply, "fan", "bedroom", flow)),
       ("door", airflow(:transfer, "bedroom", bathroom, flow)),
-      ("vent", airflow(:extract, bathroom, "outdoors", flow)),
+      ("vent", airflow(:extract, bathroom, "outdoors", vent else flow)),
     ]),
   }
 }
 
-pub fn noted_flat(flow: Flow, vent: Flow) -> Design {
-  var design = small_flat(flow)
-  design.nodes["bathroom"] = :room(Room { note: "no window" })
-  design.airflows["vent"].flow = vent
-  design
-}
+pub const flat_bottom_up: List<Text> = ["room:bedroom", "room:bathroom", "branch:main", "system"]
 
 // An office that balances exactly, and has what the house lacks: a ring duct, a room that's named
 // like a branch, extract through two branches, and a plenum that two branches build on. Air only

@@ -1,14 +1,16 @@
 // What has changed since a piece was last approved.
 import server/scenarios
-import /src/samples { small_flat }
-import ./helpers { admin, all_stopped, flow_changes, headlines, team_with_small_flat, with_server }
+import /src/samples { flat }
+import ./helpers {
+  admin, all_stopped, flow_changes, headlines, team_with_approved_flat, with_server,
+}
 
 with scenarios
 
 test "a piece's changes are those in all that it covers, since it was last approved" {
   with_server(() => {
-    team = team_with_small_flat()
-    _ = team.submit(small_flat(40), 1)
+    team = team_with_approved_flat()
+    _ = team.submit(flat(40), 1)
     expect team.changes("branch:main").body
       == `{"piece":"branch:main","approved_on":1,"revision":2,"changes":`
         + flow_changes(["door", "grille", "intake"], 30, 40)
@@ -16,7 +18,7 @@ test "a piece's changes are those in all that it covers, since it was last appro
     expect team.changes("system").json_at("changes")
       == flow_changes(["door", "grille", "intake", "vent"], 30, 40)
 
-    _ = team.submit(small_flat(35), 2)
+    _ = team.submit(flat(35), 2)
     team.approve_all(["room:bedroom"], 3)
     unchanged = `{"piece":"room:bedroom","approved_on":3,"revision":3,"changes":[]}`
     expect team.changes("room:bedroom").body == unchanged
@@ -27,8 +29,8 @@ test "a piece's changes are those in all that it covers, since it was last appro
 
 test "a renamed room has lost all of its inputs, and its new name was never approved" {
   with_server(() => {
-    team = team_with_small_flat()
-    _ = team.submit(small_flat(30, "wc"), 1)
+    team = team_with_approved_flat()
+    _ = team.submit(flat(30, bathroom: "wc"), 1)
     gone = team.changes("room:bathroom")
     expect gone.int_at("changes.size") == 3
     for at, input in ["airflow:door", "airflow:vent", "node:bathroom"] {
@@ -45,7 +47,7 @@ test "a renamed room has lost all of its inputs, and its new name was never appr
 
 test "a new tolerance stops everything, and is the only change" {
   with_server(() => {
-    team = team_with_small_flat()
+    team = team_with_approved_flat()
     _ = admin().put("{team.path}/tolerance", `{"tolerance":1}`)
     expect headlines(team.notices()) == all_stopped
     widened = `[{"input":"tolerance","before":0.50,"after":1.00}]`

@@ -2,7 +2,7 @@
 import tasks
 import server/scenarios { kill, start }
 import /src/design { Airflows, Nodes }
-import /src/samples { house, noted_flat }
+import /src/samples { flat, flat_bottom_up, house }
 import ./helpers {
   Team, admin, decoded, headlines, new_member, new_team, refusal_in, set_role, with_server,
 }
@@ -15,9 +15,9 @@ fn two_projects() -> (Team, Team) {
   (a, b) = (new_team("a"), new_team("b", tolerance: 5))
   set_role(a.path, "b-engineer", "engineer")
   set_role(b.path, "a-reviewer", "reviewer")
-  expect a.submit(noted_flat(30, 25), 0).status() == 201
-  expect a.submit(noted_flat(30, 30), 1).status() == 201
-  a.approve_all(["room:bedroom", "room:bathroom", "branch:main", "system"], 2)
+  expect a.submit(flat(30, vent: 25), 0).status() == 201
+  expect a.submit(flat(30), 1).status() == 201
+  a.approve_all(flat_bottom_up, 2)
   (a, Team { ..b, reviewer: a.reviewer })
 }
 
@@ -32,8 +32,8 @@ test "a copy has the source's nodes and airflows, and nothing else of it" {
 
     saved = b.reviewer.get("{b.path}/revisions/1")
     expect saved.text_at("by") == "b-engineer" and saved.json_at("tolerance") == "5.00"
-    expect decoded<Nodes>(saved, "nodes") == noted_flat(30, 30).nodes
-    expect decoded<Airflows>(saved, "airflows") == noted_flat(30, 30).airflows
+    expect decoded<Nodes>(saved, "nodes") == flat(30).nodes
+    expect decoded<Airflows>(saved, "airflows") == flat(30).airflows
     expect admin().get(b.path).json_at("members") == members
     expect b.standing() == [] and headlines(b.notices()) == []
     expect b.reviewer.get("{b.path}/decisions").int_at("items.size") == 0
@@ -97,13 +97,13 @@ test "a later revision of a copy or its source leaves the other alone" {
     _ = b.copy_from(a.id(), 2, based_on: 0)
     b.approve_all(["room:bedroom"], 1)
     reads_of_b = b.every_read()
-    expect a.submit(noted_flat(40, 40), 2).status() == 201
+    expect a.submit(flat(40), 2).status() == 201
     kill()
     start([])
     expect b.every_read() == reads_of_b and b.standing() == ["room:bedroom"]
 
     reads_of_a = a.every_read()
-    expect b.submit(noted_flat(50, 50), 1).status() == 201
+    expect b.submit(flat(50), 1).status() == 201
     expect a.every_read() == reads_of_a
   })
 }
@@ -118,7 +118,7 @@ test "when copies and a revision start from the same one, only one is saved" {
 
     expect statuses.sorted() == [201, 409, 409]
     saved = decoded<Airflows>(b.reviewer.get("{b.path}/revisions/1"), "airflows")
-    for i, design in [house(), noted_flat(30, 25), noted_flat(30, 30)] {
+    for i, design in [house(), flat(30, vent: 25), flat(30)] {
       expect (saved == design.airflows) == (statuses[i] == 201)
     }
   })
@@ -210,7 +210,7 @@ test "nobody approves a copy of their own work, or a copy of that" {
     ((a, b), c) = (two_projects(), new_team("c"))
     set_role(b.path, "c-engineer", "reviewer")
     expect b.copy_from(a.id(), 2, based_on: 0).status() == 201
-    expect b.submit(noted_flat(30, 31), 1).status() == 201
+    expect b.submit(flat(30, vent: 31), 1).status() == 201
     kill()
     start([])
     expect c.copy_from(b.id(), 2, based_on: 0).status() == 201
@@ -231,7 +231,7 @@ test "a copy is the work of those who saved its source or an earlier revision, a
   with_server(() => {
     (a, b) = two_projects()
     later = Team { ..a, engineer: new_member(a.path, "cy", "engineer") }
-    expect later.submit(noted_flat(30, 31), 2).status() == 201
+    expect later.submit(flat(30, vent: 31), 2).status() == 201
     revision = each(2, 3)
     expect b.copy_from(a.id(), revision, based_on: 0).status() == 201
 
@@ -248,7 +248,7 @@ test "only a copy that makes a revision adds authors, and their unaffected appro
     (a, b) = two_projects()
     set_role(b.path, "a-engineer", "reviewer")
     author = Team { ..b, reviewer: a.engineer }
-    expect b.submit(noted_flat(30, 30), 0).status() == 201
+    expect b.submit(flat(30), 0).status() == 201
     expect b.copy_from(a.id(), 2, based_on: 1).status() == 200
     author.approve_all(["room:bedroom", "room:bathroom"], 1)
 

@@ -4,7 +4,7 @@ import server/scenarios { Reply, TestClient, as_user }
 import /src/design { Design, Flow, Name }
 import /src/main
 import /src/review { Approval }
-import /src/samples { house, house_bottom_up, small_flat }
+import /src/samples { flat, flat_bottom_up, house, house_bottom_up }
 
 // The server and its users.
 
@@ -53,14 +53,14 @@ pub fn new_team(name: Str = "home", tolerance: Flow = 0.5) -> Team {
 pub fn team_with_approved_house() -> Team {
   team = new_team()
   expect team.submit(house(), 0).status() == 201
-  for piece in house_bottom_up { expect team.approve(piece, 1).status() == 201 }
+  team.approve_all(house_bottom_up, 1)
   team
 }
 
-pub fn team_with_small_flat(name: Str = "home") -> Team {
+pub fn team_with_approved_flat(name: Str = "home") -> Team {
   team = new_team(name)
-  expect team.submit(small_flat(30), 0).status() == 201
-  team.approve_all(["room:bedroom", "room:bathroom", "branch:main", "system"], 1)
+  expect team.submit(flat(30), 0).status() == 201
+  team.approve_all(flat_bottom_up, 1)
   team
 }
 
@@ -84,7 +84,7 @@ pub fn Team.approve(self, piece: Str, revision: Int) -> Reply {
   @reviewer.post("{@path}/approvals", body.finish())
 }
 
-pub fn Team.approve_all(self, pieces: [Str], revision: Int) {
+pub fn Team.approve_all(self, pieces: [Text], revision: Int) {
   for piece in pieces { expect @approve(piece, revision).status() == 201 }
 }
 
@@ -148,13 +148,13 @@ pub const all_stopped: List<Text> = [
   "3 stop room:bedroom 1",
 ]
 
-// The JSON for a change of flow in these airflows of the small flat.
+// The JSON for a change of flow in these airflows of the flat.
 pub fn flow_changes(names: [Name], before: Flow, after: Flow) -> Text {
   changes = names.map(
     name => json.object()
       .put("input", "airflow:{name}")
-      .put("before", small_flat(before).airflows[name])
-      .put("after", small_flat(after).airflows[name])
+      .put("before", flat(before).airflows[name])
+      .put("after", flat(after).airflows[name])
       .finish()
   )
   "[{changes.join(",")}]"

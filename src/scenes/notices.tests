@@ -2,26 +2,26 @@
 import tasks
 import server/scenarios { Reply, kill, start, wait }
 import /src/design { Airflows, Room }
-import /src/samples { small_flat }
+import /src/samples { flat }
 import ./helpers {
   Team, admin, all_stopped, decoded, flow_changes, headlines, new_member, set_role,
-  team_with_small_flat, with_server,
+  team_with_approved_flat, with_server,
 }
 
 with scenarios
 
 test "the site is told to stop, and then what changed, but not what came between" {
   with_server(() => {
-    team = team_with_small_flat()
+    team = team_with_approved_flat()
     expect team.notices().body == `{"items":[],"next":null}`
-    _ = team.submit(small_flat(40), 1)
+    _ = team.submit(flat(40), 1)
     stops = team.notices()
     expect headlines(stops) == all_stopped and not stops.contains("changes")
     expect stops.json_at("items.0.nodes") == `{"fan":{"kind":"fan","branch":"main"}}`
     expect decoded<Airflows>(stops, "items.0.airflows").map((name, each) => "{name} {each.flow}")
       == ["grille 30.00", "intake 30.00"]
 
-    _ = team.submit(small_flat(35), 2)
+    _ = team.submit(flat(35), 2)
     team.approve_all(["room:bedroom", "branch:main"], 3)
     page = team.notices()
     expect headlines(page) == all_stopped + ["4 resume room:bedroom 3", "5 resume branch:main 3"]
@@ -37,8 +37,8 @@ test "the site is told to stop, and then what changed, but not what came between
 
 test "the notices don't tell a rejection from a revision" {
   with_server(() => {
-    (rejected, revised) = (team_with_small_flat("one"), team_with_small_flat("other"))
-    var noted = small_flat(30)
+    (rejected, revised) = (team_with_approved_flat("one"), team_with_approved_flat("other"))
+    var noted = flat(30)
     noted.nodes["bedroom"] = :room(Room { note: "faces north" })
     _ = rejected.reject("room:bedroom", 1)
     _ = revised.submit(noted, 1)
@@ -55,8 +55,8 @@ test "the notices don't tell a rejection from a revision" {
 
 test "a piece is removed once the system is approved without it, and resumes if it comes back" {
   with_server(() => {
-    team = team_with_small_flat()
-    _ = team.submit(small_flat(30, "wc"), 1)
+    team = team_with_approved_flat()
+    _ = team.submit(flat(30, bathroom: "wc"), 1)
     team.approve_all(["room:bedroom", "room:wc", "branch:main", "system"], 2)
     page = team.notices()
     expect headlines(page)
@@ -70,7 +70,7 @@ test "a piece is removed once the system is approved without it, and resumes if 
     team.approve_all(["system"], 2)
     expect team.notices().body == page.body
 
-    _ = team.submit(small_flat(35), 2)
+    _ = team.submit(flat(35), 2)
     team.approve_all(["room:bathroom"], 3)
     expect headlines(team.notices())[9..] == ["10 resume room:bathroom 3"]
     expect team.notices().json_at("items.9.changes") == flow_changes(["door", "vent"], 30, 35)
@@ -83,11 +83,11 @@ fn Team.marks(self) -> Reply { @engineer.get("{@path}/acknowledgements") }
 
 test "each installer has a mark, which only rises, and outlasts leaving and a crash" {
   with_server(() => {
-    team = team_with_small_flat()
+    team = team_with_approved_flat()
     set_role(team.path, "home-installer", "reviewer")
     ivy = new_member(team.path, "ivy", "installer")
     ian = new_member(team.path, "ian", "installer")
-    _ = team.submit(small_flat(40), 1)
+    _ = team.submit(flat(40), 1)
     history = team.engineer.get("{team.path}/decisions").body
 
     first = team.acknowledge(ivy, 2)
@@ -128,8 +128,8 @@ test "each installer has a mark, which only rises, and outlasts leaving and a cr
 
 test "acknowledging between pages of unread notices neither skips nor repeats one" {
   with_server(() => {
-    team = team_with_small_flat()
-    _ = team.submit(small_flat(40), 1)
+    team = team_with_approved_flat()
+    _ = team.submit(flat(40), 1)
     (limit, through) = each((2, 1), (2, 2), (1, 2))
     unread = "{team.path}/notices?unread=true&limit={limit}"
     next = team.installer.get(unread).text_at("next")
@@ -140,8 +140,8 @@ test "acknowledging between pages of unread notices neither skips nor repeats on
 
 test "when acknowledgements race, the highest is kept" {
   with_server(() => {
-    team = team_with_small_flat()
-    _ = team.submit(small_flat(40), 1)
+    team = team_with_approved_flat()
+    _ = team.submit(flat(40), 1)
     simulate(only: [], () => {
       _ = tasks.map_index(3, i => team.acknowledge(team.installer, 3 - i))
     })

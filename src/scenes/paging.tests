@@ -1,9 +1,9 @@
 // Reading a long list a page at a time.
 import server/scenarios
-import /src/samples { small_flat }
+import /src/samples { flat }
 import ./helpers {
-  admin, all_stopped, headlines, new_team, set_role, team_with_approved_house, team_with_small_flat,
-  with_server,
+  admin, all_stopped, headlines, new_team, set_role, team_with_approved_flat,
+  team_with_approved_house, with_server,
 }
 
 with scenarios
@@ -36,8 +36,8 @@ test "a list has the same items when it's read one at a time" {
 
 test "notices can be read one at a time, and a cursor that makes no sense gets the first page" {
   with_server(() => {
-    team = team_with_small_flat()
-    _ = team.submit(small_flat(40), 1)
+    team = team_with_approved_flat()
+    _ = team.submit(flat(40), 1)
     var from: Text = each("", "junk", "-1", "9223372036854775807")
     for at, headline in all_stopped {
       page = team.installer.get("{team.path}/notices?limit=1&from={from}")

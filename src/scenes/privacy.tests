@@ -4,9 +4,9 @@ import server/scenarios { TestClient, anonymous }
 import server/two_worlds
 import /src/design { Design }
 import /src/edits { edited }
-import /src/samples { house, house_with_flow, room, small_flat }
+import /src/samples { flat, house, house_with_flow, room }
 import ./helpers {
-  Team, admin, all_stopped, headlines, new_team, set_role, team_with_small_flat, with_server,
+  Team, admin, all_stopped, headlines, new_team, set_role, team_with_approved_flat, with_server,
 }
 
 with scenarios
@@ -58,16 +58,16 @@ test "an installer can't tell that unapproved work was saved or rejected" {
 test "an installer can't tell why approvals went, or what the drafts were" {
   set_time_limit(5m)
   two_worlds.run(with_server, worlds => {
-    team = team_with_small_flat()
+    team = team_with_approved_flat()
     _ = worlds.secretly_either(
       owner: team.engineer,
       outsiders: [team.installer],
       () => {
-        expect team.submit(small_flat(40), 1).status() == 201
-        team.submit(small_flat(45), 2)
+        expect team.submit(flat(40), 1).status() == 201
+        team.submit(flat(45), 2)
       },
       () => {
-        expect team.submit(edited(small_flat(30, "vault"), [:reverse_order]), 1).status() == 201
+        expect team.submit(edited(flat(30, bathroom: "vault"), [:reverse_order]), 1).status() == 201
         team.reject("room:vault", 2)
       },
     )

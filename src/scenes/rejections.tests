@@ -1,10 +1,10 @@
 // Rejections: what they withdraw, their reasons, and how the overview shows them.
 import tasks
 import server/scenarios { kill, start, wait }
-import /src/samples { house, noted_flat, small_flat }
+import /src/samples { flat, house, room }
 import ./helpers {
-  Team, new_member, new_team, rejection_json, set_role, team_with_approved_house,
-  team_with_small_flat, with_server,
+  Team, new_member, new_team, rejection_json, set_role, team_with_approved_flat,
+  team_with_approved_house, with_server,
 }
 
 with scenarios
@@ -27,7 +27,7 @@ test "a rejection is recorded with its reason, and takes back what was built on 
 test "a rejection whose comment is only white space is refused, as an empty one is" {
   with_server(() => {
     team = new_team()
-    _ = team.submit(noted_flat(30, 30), 0)
+    _ = team.submit(flat(30), 0)
     team.approve_all(["room:bedroom"], 1)
     reads = team.every_read()
     for comment in ["", " ", "\t\n", "\u{a0}", "\u{3000}"] {
@@ -66,7 +66,7 @@ test "the overview shows a piece's newest rejection, until it's approved" {
   with_server(() => {
     team = new_team()
     rob = Team { ..team, reviewer: new_member(team.path, "rob", "reviewer") }
-    _ = team.submit(noted_flat(30, 30), 0)
+    _ = team.submit(flat(30), 0)
     expect team.rejections().is_empty()
 
     _ = team.reject("room:bathroom", 1, "unsafe")
@@ -79,14 +79,16 @@ test "the overview shows a piece's newest rejection, until it's approved" {
 
     team.approve_all(["room:bathroom"], 1)
     expect team.rejections().is_empty()
-    expect team.submit(small_flat(30), 1).json_at("withdrawn") == `["room:bathroom"]`
+    var without_note = flat(30)
+    without_note.nodes["bathroom"] = room()
+    expect team.submit(without_note, 1).json_at("withdrawn") == `["room:bathroom"]`
     expect team.rejections().is_empty()
   })
 }
 
 test "a rejection stays with its own piece and project, even if the piece goes and comes back" {
   with_server(() => {
-    (team, other) = (team_with_small_flat(), new_team("other"))
+    (team, other) = (team_with_approved_flat(), new_team("other"))
     shown = rejection_json("home-reviewer", 1, "too noisy", team.reject("room:bedroom", 1))
     expect team.standing() == ["room:bathroom"]
     expect team.rejections() == Map.of_pairs([("room:bedroom", shown)])

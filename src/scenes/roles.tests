@@ -1,9 +1,9 @@
 // Who may do what, and when the role is checked.
 import server/scenarios { TestClient, anonymous }
 import /src/edits { Pick }
-import /src/samples { house, house_with_flow, small_flat }
+import /src/samples { flat, house, house_with_flow }
 import ./helpers {
-  Team, admin, new_team, new_user, refusal_in, set_role, team_with_small_flat, with_server,
+  Team, admin, new_team, new_user, refusal_in, set_role, team_with_approved_flat, with_server,
 }
 
 with scenarios
@@ -50,8 +50,8 @@ test "only an engineer submits a design, and only a reviewer decides on it" {
 
 test "only installers acknowledge, and they can't read changes or marks" {
   with_server(() => {
-    (team, outsider) = (team_with_small_flat(), new_user("outsider"))
-    _ = team.submit(small_flat(40), 1)
+    (team, outsider) = (team_with_approved_flat(), new_user("outsider"))
+    _ = team.submit(flat(40), 1)
     refusals = ["changes?piece=system", "changes", "acknowledgements"].map(
       route => team.installer.get("{team.path}/{route}")
     ) + [team.engineer, team.reviewer, admin()].map(other => team.acknowledge(other, 1))
@@ -95,7 +95,7 @@ fn expect_role_before_query(team: Team, outsider: TestClient, query: Str) {
 
 test "a bad query for changes is refused for the caller's role first" {
   with_server(() => {
-    (team, outsider) = (team_with_small_flat(), new_user("outsider"))
+    (team, outsider) = (team_with_approved_flat(), new_user("outsider"))
     for query in ["piece=room:50%", "piece=%ff", "piece=system&piece=system", "piece=nonsense"] {
       expect_role_before_query(team, outsider, query)
       for reader in [team.reviewer, team.engineer, admin()] {
