@@ -4,8 +4,16 @@ import json
 import ./balance { Imbalance }
 import ./design { Airflow, AirflowKind, Design, LitresPerSecond, Name }
 
-// Pieces are named as they are in a request.
-pub data Model { design: Design, approved: Map<Text, List<Text>> = Map() }
+// Each input's JSON, by the name that a list of changes gives it.
+pub type Inputs = Map<Text, Text>
+
+// Pieces are named as they are in a request. `rejections` has each piece's newest one, until the
+// piece is approved, whether or not it's still in the design.
+pub data Model {
+  design: Design,
+  approved: Map<Text, Inputs> = Map(),
+  rejections: Map<Text, Text> = Map(),
+}
 
 pub fn Model.owner(self, node: Str) -> Text {
   match @design.nodes.get(node) {
@@ -53,24 +61,22 @@ fn Model.covered_nodes(self, piece: Str) -> List<Name> {
   @design.nodes.keys().filter(node => owners.has(@owner(node)))
 }
 
-fn Model.inputs_at(self, nodes: [Name]) -> List<Text> {
-  var inputs: List<Text> = ["{@design.tolerance}"]
-  for node in nodes {
-    inputs.push("node {node} {json.encode(@design.nodes[node])}")
-  }
-
+fn Model.inputs_at(self, nodes: [Name]) -> Inputs {
+  var inputs = Inputs()
+  inputs["tolerance"] = json.encode(@design.tolerance)
+  for node in nodes { inputs["node:{node}"] = json.encode(@design.nodes[node]) }
   for name, airflow in @design.airflows {
     if nodes.has(airflow.from) or nodes.has(airflow.to) {
-      inputs.push("airflow {name} {json.encode(airflow)}")
+      inputs["airflow:{name}"] = json.encode(airflow)
     }
   }
 
-  inputs.sorted()
+  inputs
 }
 
-fn Model.inputs(self, piece: Str) -> List<Text> { @inputs_at(@covered_nodes(piece)) }
+fn Model.covered_inputs(self, piece: Str) -> Inputs { @inputs_at(@covered_nodes(piece)) }
 
-pub fn Model.own_inputs(self, piece: Str) -> List<Text> {
+pub fn Model.own_inputs(self, piece: Str) -> Inputs {
   @inputs_at(@design.nodes.keys().filter(node => piece == "system" or @owner(node) == piece))
 }
 
@@ -161,43 +167,30 @@ pub fn Model.approve(edit self, piece: Str) -> Answer {
     return :waiting_for(@directly_under(piece).filter(lower => not @approved.has(lower)).sorted())
   }
 
-  @approved[piece] = @inputs(piece)
+  @approved[piece] = @covered_inputs(piece)
+  @rejections.swap_remove(piece)
   :approved
 }
 
 pub fn Model.revise(edit self, next: Design) {
   @design = next
-  @approved = @approved.filter((piece, inputs) => @inputs(piece) == inputs)
+  @approved = @approved.filter((piece, inputs) => @covered_inputs(piece) == inputs)
 }
 
-pub fn Model.reject(edit self, rejected: Str) {
+// `shown` is what the overview should show of this rejection.
+pub fn Model.reject(edit self, rejected: Str, shown: Str) {
+  @rejections[rejected] = shown
   @approved =
     @approved.filter((piece, _) => piece != rejected and not @all_under(piece).has(rejected))
 }
 
 pub fn Model.standing(self) -> List<Text> { @approved.keys().sorted() }
 
-// Each input's JSON, by the name that a list of changes gives it.
-pub type Side = Map<Text, Text>
-
-fn Model.side(self, nodes: [Name]) -> Side {
-  var side = Side()
-  side["tolerance"] = json.encode(@design.tolerance)
-  for node in nodes { side["node:{node}"] = json.encode(@design.nodes[node]) }
-  for name, airflow in @design.airflows {
-    if nodes.has(airflow.from) or nodes.has(airflow.to) {
-      side["airflow:{name}"] = json.encode(airflow)
-    }
-  }
-
-  side
+pub fn Model.shown_rejections(self) -> Map<Text, Text> {
+  @rejections.filter((piece, _) => @pieces().has(piece))
 }
 
-fn Model.own_side(self, piece: Str) -> Side {
-  @side(@design.nodes.keys().filter(node => @owner(node) == piece))
-}
-
-fn changes_between(before: Side, after: Side) -> Text {
+fn changes_between(before: Inputs, after: Inputs) -> Text {
   names = Set.of(before.keys() + after.keys()).keys().sorted()
   changes = names.filter(name => before.get(name) != after.get(name)).map(name => {
     `{"input":`
@@ -212,9 +205,9 @@ fn changes_between(before: Side, after: Side) -> Text {
   "[{changes.join(",")}]"
 }
 
-fn object_of(side: Side, prefix: Str) -> Text {
-  names = side.keys().sorted().filter(name => name.starts_with(prefix))
-  "\{" + names.map(name => "{json.quote(name.trim_prefix(prefix))}:{side[name]}").join(",") + "}"
+fn object_of(inputs: Inputs, prefix: Str) -> Text {
+  names = inputs.keys().sorted().filter(name => name.starts_with(prefix))
+  "\{" + names.map(name => "{json.quote(name.trim_prefix(prefix))}:{inputs[name]}").join(",") + "}"
 }
 
 // A notice's number, kind, piece and `approved_on`, and then its JSON.
@@ -243,19 +236,19 @@ pub fn Site.observe(edit self, was: Model, now: Model, revision: Int) {
         }
       }
     } else if previous is some((_, before)) {
-      @tell("resume", piece, changes_between(before.own_side(piece), now.own_side(piece)))
+      @tell("resume", piece, changes_between(before.own_inputs(piece), now.own_inputs(piece)))
     }
   }
 }
 
 fn Site.tell(edit self, kind: Str, piece: Str, changes: Text?) {
   (revision, model) = @newest_approval[piece]
-  side = model.own_side(piece)
+  own = model.own_inputs(piece)
   @latest_kind[piece] = kind
   @told.push(Told {
     headline: "{@told.size + 1} {kind} {piece} {revision}",
-    nodes: object_of(side, "node:"),
-    airflows: object_of(side, "airflow:"),
+    nodes: object_of(own, "node:"),
+    airflows: object_of(own, "airflow:"),
     changes,
   })
 }
@@ -263,8 +256,5 @@ fn Site.tell(edit self, kind: Str, piece: Str, changes: Text?) {
 // Returns the revision that the piece was last approved on, and the JSON of its changes since.
 pub fn Site.changes(self, now: Model, piece: Str) -> (Int, Text)? {
   (revision, was) = try @newest_approval.get(piece)
-  (
-    revision,
-    changes_between(was.side(was.covered_nodes(piece)), now.side(now.covered_nodes(piece))),
-  )
+  (revision, changes_between(was.covered_inputs(piece), now.covered_inputs(piece)))
 }

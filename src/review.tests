@@ -137,7 +137,7 @@ fn revise_both(edit review: Review, edit model: Model, next: Design) {
 
 fn reject_in_both(edit review: Review, edit model: Model, text: Str) {
   was = copy model
-  model.reject(text)
+  model.reject(text, shown: "too noisy")
   piece = Piece.read(text) else panic("that isn't a piece")
   expect_true_withdrawals(review.reject(model.design, piece), was, model, [text])
 }

@@ -25,14 +25,8 @@ type Action =
 
 type Actions = List<Action> where it.size <= 12
 
-// `designs` has each revision that the server should have kept. `rejections` has the JSON of each
-// piece's newest one, until the piece is approved, whether or not it's still in the design.
-data Expected {
-  model: Model,
-  designs: List<Design>,
-  site: Site = Site {},
-  rejections: Map<Text, Text> = Map(),
-}
+// `designs` has each revision that the server should have kept.
+data Expected { model: Model, designs: List<Design>, site: Site = Site {} }
 
 fn Expected.revision(self) -> Int { @designs.size - 1 }
 
@@ -82,7 +76,6 @@ fn Team.expect_answer(self, edit expected: Expected, piece: Str) {
   match expected.model.approve(piece) {
     :approved => {
       expected.observe(was)
-      expected.rejections.swap_remove(piece)
       expect reply.status() == 201 and reply.text_at("piece") == piece
     }
     :no_such_piece => {
@@ -101,6 +94,19 @@ fn Team.expect_answer(self, edit expected: Expected, piece: Str) {
   }
 }
 
+fn Team.expect_rejection(self, edit expected: Expected, piece: Str, comment: Str) {
+  reply = @reject(piece, expected.revision(), comment)
+  if not expected.model.pieces().has(piece) {
+    expect reply.status() == 404
+    return
+  }
+
+  expect reply.status() == 201
+  was = copy expected.model
+  expected.model.reject(piece, rejection_json("home-reviewer", expected.revision(), comment, reply))
+  expected.observe(was)
+}
+
 fn Team.expect_installers_view(self, model: Model) {
   view = @installer.get("{@path}/approved")
   nodes = model.design.nodes.filter((name, _) => model.approved.has(model.owner(name)))
@@ -117,7 +123,7 @@ fn Team.expect_overview(self, expected: Expected) {
   expect overview.int_at("revision") == expected.revision()
   expect overview.json_at("imbalances") == json.encode(model.imbalances("system"))
 
-  expect @rejections() == expected.rejections.filter((piece, _) => model.pieces().has(piece))
+  expect @rejections() == model.shown_rejections()
 
   statuses = decoded<Map<Text, Status>>(overview, "pieces")
   expect statuses.keys().sorted() == model.pieces().sorted()
@@ -199,19 +205,8 @@ test "the whole server agrees with the slow model" (building: Building, actions:
         }
         :approve(at) => team.expect_answer(edit expected, picked(pieces + ["room:attic"], at))
         :approve_each => for piece in pieces { team.expect_answer(edit expected, piece) }
-        :reject(at) => {
-          piece = picked(pieces + ["room:attic"], at)
-          reply = team.reject(piece, expected.revision(), "reason {at}")
-          expect reply.status() == if pieces.has(piece) { 201 } else { 404 }
-          if pieces.has(piece) {
-            expected.rejections[piece] =
-              rejection_json("home-reviewer", expected.revision(), "reason {at}", reply)
-          }
-
-          was = copy expected.model
-          expected.model.reject(piece)
-          expected.observe(was)
-        }
+        :reject(at) =>
+          team.expect_rejection(edit expected, picked(pieces + ["room:attic"], at), "reason {at}")
         :crash => {
           kill()
           start([])
