@@ -1,9 +1,10 @@
 // Giving approvals, withdrawing them, and showing those that stand.
 import tasks
 import server/scenarios { kill, start }
-import /src/samples { house, house_with_flow }
+import /src/samples { flat_bottom_up, house, house_with_flow }
 import ./helpers {
-  Team, admin, new_member, new_team, set_role, team_with_approved_house, with_server,
+  Team, admin, headlines, new_member, new_team, refusal_in, set_role, team_with_approved_flat,
+  team_with_approved_house, with_server,
 }
 
 with scenarios
@@ -47,6 +48,31 @@ test "an approval's comment is kept" {
     body = `{"piece":"room:study","revision":1,"comment":"quiet enough"}`
     expect team.reviewer.post("{team.path}/approvals", body).status() == 201
     expect team.engineer.get("{team.path}/decisions").text_at("items.0.comment") == "quiet enough"
+  })
+}
+
+test "an approval stands after its reviewer is removed, and their token is revoked" {
+  with_server(() => {
+    team = team_with_approved_flat()
+    expect admin().delete("{team.path}/members/home-reviewer").status() == 204
+    expect admin().delete("/users/home-reviewer/token").status() == 204
+
+    approved = team.installer.get("{team.path}/approved")
+    for piece in flat_bottom_up {
+      expect approved.text_at("approvals.{piece}.by") == "home-reviewer"
+    }
+
+    expect team.standing().size == 4 and headlines(team.notices()) == []
+  })
+}
+
+test "a new project has nothing to approve or reject" {
+  with_server(() => {
+    team = new_team()
+    expect refusal_in(team.approve("system", 0)) == "404 no_such_piece"
+    expect refusal_in(team.reject("system", 0)) == "404 no_such_piece"
+    expect team.reviewer.get("{team.path}/pieces").body
+      == `{"revision":0,"pieces":{},"imbalances":[]}`
   })
 }
 

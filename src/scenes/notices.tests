@@ -1,10 +1,10 @@
 // The notices that installers get, and their marks.
 import tasks
 import server/scenarios { Reply, kill, start, wait }
-import /src/design { Airflows, Room }
-import /src/samples { flat }
+import /src/design { Airflows, Design, Name, Node, Room }
+import /src/samples { flat, room }
 import ./helpers {
-  Team, admin, all_stopped, decoded, flow_changes, headlines, new_member, set_role,
+  Team, admin, all_stopped, decoded, flow_changes, headlines, new_member, new_team, set_role,
   team_with_approved_flat, with_server,
 }
 
@@ -74,6 +74,24 @@ test "a piece is removed once the system is approved without it, and resumes if 
     team.approve_all(["room:bathroom"], 3)
     expect headlines(team.notices())[9..] == ["10 resume room:bathroom 3"]
     expect team.notices().json_at("items.9.changes") == flow_changes(["door", "vent"], 30, 35)
+  })
+}
+
+test "notices and changes are sorted by their bytes" {
+  with_server(() => {
+    team = new_team()
+    names: List<Name> = ["a", "é", "Z"]
+    plain = Design { tolerance: 0.5, nodes: Map.of(names, name => (name, room())) }
+    expect team.submit(plain, 0).status() == 201
+    team.approve_all(["room:a", "room:é", "room:Z", "system"], 1)
+
+    nodes = Map.of(names, name => (name, Node.room(Room { note: "x" })))
+    expect team.submit(Design { ..plain, nodes }, 1).status() == 201
+    expect headlines(team.notices()) == ["1 stop room:Z 1", "2 stop room:a 1", "3 stop room:é 1"]
+
+    reply = team.changes("system")
+    expect List.filled_by(reply.int_at("changes.size"), at => reply.text_at("changes.{at}.input"))
+      == ["node:Z", "node:a", "node:é"]
   })
 }
 

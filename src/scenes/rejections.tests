@@ -3,8 +3,8 @@ import tasks
 import server/scenarios { kill, start, wait }
 import /src/samples { flat, house, room }
 import ./helpers {
-  Team, new_member, new_team, rejection_json, set_role, team_with_approved_flat,
-  team_with_approved_house, with_server,
+  Team, headlines, new_member, new_team, refusal_in, rejection_json, set_role,
+  team_with_approved_flat, team_with_approved_house, with_server,
 }
 
 with scenarios
@@ -21,6 +21,18 @@ test "a rejection is recorded with its reason, and takes back what was built on 
     expect history.text_at("items.8.comment") == "too noisy"
     expect team.approve("branch:trunk", 1).json_at("waiting_for") == `["branch:east"]`
     expect team.approve("branch:east", 1).status() == 201
+  })
+}
+
+test "an author who becomes a reviewer can reject a piece, but can't approve it again" {
+  with_server(() => {
+    team = team_with_approved_flat()
+    set_role(team.path, "home-engineer", "reviewer")
+    author = Team { ..team, reviewer: team.engineer }
+    expect author.reject("room:bathroom", 1, "too loud").status() == 201
+    expect team.standing() == ["branch:main", "room:bedroom"]
+    expect headlines(team.notices()) == ["1 stop room:bathroom 1"]
+    expect refusal_in(author.approve("room:bathroom", 1)) == "403 own_work"
   })
 }
 

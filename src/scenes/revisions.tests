@@ -1,8 +1,11 @@
 // Saving and reading the revisions of a design.
+import json
 import tasks
 import server/scenarios { kill, start }
-import /src/samples { airflow, house, house_with_flow }
-import ./helpers { Team, admin, new_team, team_with_approved_house, with_server }
+import /src/samples { airflow, flat_bottom_up, house, house_with_flow }
+import ./helpers {
+  Team, admin, headlines, new_team, team_with_approved_flat, team_with_approved_house, with_server,
+}
 
 with scenarios
 
@@ -36,6 +39,37 @@ test "a new tolerance makes a revision, and an unchanged design doesn't" {
     expect team.engineer.put("{team.path}/tolerance", `{"tolerance":9}`).status() == 403
     expect admin().put("{team.path}/tolerance", `{"tolerance":9}`).int_at("revision") == 2
     expect team.submit(house_with_flow("study-vent", 15), 2).json_at("imbalances") == "[]"
+  })
+}
+
+test "setting the same tolerance again makes no revision, and withdraws nothing" {
+  with_server(() => {
+    team = team_with_approved_flat()
+    same = admin().put("{team.path}/tolerance", `{"tolerance":0.5}`)
+    expect same.status() == 200 and same.body == `{"revision":1,"withdrawn":[],"imbalances":[]}`
+    expect team.standing() == flat_bottom_up.sorted() and headlines(team.notices()) == []
+  })
+}
+
+test "the sizes of names, notes and comments are in bytes" {
+  with_server(() => {
+    team = new_team()
+    (name, note, comment) = ("é".repeat(32), "é".repeat(100), "é".repeat(1_000))
+    for (sent_name, sent_note, status) in [
+      ("{name}x", note, 400),
+      (name, "{note}x", 400),
+      (name, note, 201),
+    ] {
+      node = json.object().put("kind", "room").put("note", sent_note)
+      body = json.object()
+        .put("based_on", 0)
+        .object("nodes", json.object().object(sent_name, node))
+        .object("airflows", json.object())
+      expect team.engineer.post("{team.path}/revisions", body.finish()).status() == status
+    }
+
+    expect team.reject("room:{name}", 1, comment).status() == 201
+    expect team.reject("room:{name}", 1, "{comment}x").status() == 400
   })
 }
 

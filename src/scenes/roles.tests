@@ -68,7 +68,7 @@ test "only installers acknowledge, and they can't read changes or marks" {
   })
 }
 
-// Some routes check the role before they read what was sent.
+// Some routes check the role before they read what was sent, and others don't.
 
 test "a design isn't parsed for someone who may not submit it" {
   with_server(() => {
@@ -133,6 +133,19 @@ test "a route that checks the role first does so whatever is sent" (query: Scrap
         expect refusal_in(team.reviewer.post(path, junk)) == "403 wrong_role"
         expect outsider.post(path, junk).body == outsider.get("/projects/none").body
       }
+    }
+  })
+}
+
+test "a list checks its query before the caller's role" {
+  with_server(() => {
+    (team, outsider) = (team_with_approved_flat(), new_user("outsider"))
+    for (person, status) in [(team.reviewer, 200), (team.installer, 403), (outsider, 404)] {
+      for limit in [0, 201] {
+        expect person.get("{team.path}/decisions?limit={limit}").status() == 400
+      }
+
+      expect person.get("{team.path}/decisions?limit=200").status() == status
     }
   })
 }
