@@ -5,45 +5,12 @@ The design is one long corridor with a branch for every junction, so the last ro
 below the first. Approving all of it takes minutes, so by default only the far end is approved. Pass
 the number of rooms to approve more.
 """
-import json
-import os
-import subprocess
 import sys
-import time
-import urllib.error
-import urllib.request
 
-ADMIN = "a-long-enough-administrator-token"
+from server import ADMIN, call, serving, slowest
+
 ROOMS = 2500
 NOTE = "n" * 200
-slowest = {}
-
-
-def start():
-    server = subprocess.Popen(
-        [os.environ["PROGRAM"]], env={**os.environ, "ADMIN_TOKEN": ADMIN}, stdout=subprocess.PIPE
-    )
-    assert server.stdout.readline().startswith(b"ready")
-    return server
-
-
-def call(token, method, path, status, body=None):
-    request = urllib.request.Request(
-        os.environ["URL"] + path,
-        method=method,
-        data=None if body is None else json.dumps(body).encode(),
-        headers={"authorization": f"Bearer {token}", "content-type": "application/json"},
-    )
-    began = time.monotonic()
-    try:
-        response = urllib.request.urlopen(request, timeout=60)
-    except urllib.error.HTTPError as refusal:
-        response = refusal
-    text = response.read()
-    route = f"{method} {'/'.join(path.split('?')[0].split('/')[3:4])}"
-    slowest[route] = max(slowest.get(route, 0), time.monotonic() - began)
-    assert response.status == status, (method, path, response.status, text[:300])
-    return json.loads(text) if text else None
 
 
 def name(kind, number):
@@ -102,8 +69,7 @@ def one_branch(label):
 
 
 def main(count):
-    server = start()
-    try:
+    with serving() as server:
         created = call(ADMIN, "POST", "/projects", 201, {"name": "Corridor", "tolerance": 0})
         project = f"/projects/{created['id']}"
         engineer = add_member(project, "engineer")
@@ -133,9 +99,7 @@ def main(count):
         [found] = approve("branch:" + name("branch", 0), 2, 409)["imbalances"]
         assert (found["node"], found["difference"]) == (name("room", ROOMS - 1), 0.01)
 
-        server.kill()
-        server.wait()
-        server = start()
+        server.kill_and_restart()
         assert len(call(installer, "GET", f"{project}/approved", 200)["nodes"]) == count - 1
         assert call(reviewer, "GET", f"{project}/revisions/2", 200)["airflows"] == design["airflows"]
         assert len(call(reviewer, "GET", f"{project}/pieces", 200)["pieces"]) == 2 * ROOMS + 1
@@ -182,10 +146,7 @@ def main(count):
         saved = call(engineer, "GET", f"{other}/revisions/1", 200)
         assert {part: saved[part] for part in ("nodes", "airflows")} == corridor()
 
-        server.terminate()
-        assert server.wait(20) == 0
-    finally:
-        server.kill()
+        server.stop()
 
     for route, seconds in slowest.items():
         print(f"{route}: {seconds * 1000:.0f} ms at most")
