@@ -1,4 +1,5 @@
 import ./design { AirflowKind }
+import ./faults
 import ./samples { airflow, house, junction, room }
 
 test "a branch covers its own ductwork and all that it serves, through other branches" {
@@ -52,7 +53,7 @@ fn DuctTree.design(self) -> Design {
 // The claims and the slow model go by each airflow's kind. This goes by where the air really goes.
 test "whatever kinds are entered, a branch covers each room whose air it carries" (tree: DuctTree) {
   entered = tree.design()
-  if not entered.faults().is_empty() {
+  if not faults.find(entered).is_empty() {
     expect tree.tees.any(tee => tee.has_slip)
     return
   }

@@ -43,7 +43,7 @@ fn approve(caller: SignedIn<Text>, request: Request, id: Str, sent: NewApproval)
     var project = access.project(state, access.writer(tx), id, :decide)
     design = state.latest_design(id, project)
     (by, at) = (tx.user_id, tx.now)
-    faults = state.faults_of(id, project.review.revision, design)
+    faults = state.find_and_cache_faults(id, project.review.revision, design)
     approval = Approval { by, revision, at }
     if project.review.approve(design, faults, piece, approval) is some(refusal) {
       return refuse(refusal, design.tolerance)

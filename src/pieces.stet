@@ -1,6 +1,5 @@
 // The pieces of a design that are approved one at a time, and how they build on each other.
-import graph
-import ./design { Airflow, Design, Fault, Name, Node }
+import ./design { Airflow, Design, Name, Node }
 
 pub type Piece = room(Name) | branch(Name) | system
 
@@ -98,21 +97,4 @@ fn dependency_through(design: Design, airflow: Airflow) -> (Piece, Piece)? {
   }
 
   if upper is :branch(_) and upper != lower { (upper, lower) } else { none }
-}
-
-// Returns some branches that build on each other in a circle, none of which could be approved
-// first.
-pub fn circular_branches(design: Design) -> List<Piece> {
-  match graph.dependency_order(pieces_of(design).keys(), dependencies(design).keys()) {
-    :sorted(_) => []
-    :cycle(branches) => branches
-  }
-}
-
-// Returns every fault that the design is refused for.
-pub fn all_faults(design: Design) -> List<Fault> {
-  claim if result.is_empty() { design.is_closed() }
-
-  design.faults()
-    + circular_branches(design).map(branch => Fault { at: "{branch}", problem: :circular_branches })
 }

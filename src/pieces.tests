@@ -1,4 +1,4 @@
-import ./samples { airflow, house, junction }
+import ./samples { house }
 
 fn directly_under(design: Design, piece: Piece) -> List<Text> {
   dependencies(design).keys().filter(pair => pair.0 == piece).map(pair => "{pair.1}").sorted()
@@ -16,15 +16,6 @@ test "rooms that share a transfer don't build on each other" {
 }
 
 test "an empty design has no pieces" { expect pieces_of(Design { tolerance: 1 }).is_empty() }
-
-test "ducts may form a loop within a branch, but not between branches" {
-  var design = house()
-  design.airflows["back"] = airflow(:supply, "east-tee", "riser", 1)
-  expect Set.of(circular_branches(design)) == Set.of([Piece.branch("east"), Piece.branch("trunk")])
-
-  design.nodes["east-tee"] = junction("trunk")
-  expect circular_branches(design) == []
-}
 
 test "a piece reads back from its text" (piece: Piece) { expect Piece.read("{piece}") == piece }
 

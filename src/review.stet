@@ -4,7 +4,8 @@ import server/store
 import ./balance { Imbalance, is_accurate, is_balanced }
 import ./changes { has_same_inputs }
 import ./coverage { covers, covers_node }
-import ./design { Design, Fault, Name }
+import ./design { Design, Name }
+import ./faults { Fault }
 import ./pieces { Piece, builds_on, is_in, piece_at }
 
 pub data Approval is Json { by: Text, revision: Int, at: Moment }

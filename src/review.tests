@@ -8,7 +8,7 @@ fn first_review() -> Review { Review { revision: 1, authors: Set.of(["ann"]) } }
 fn Review.try_piece(edit self, design: Design, text: Str, by: Str = "rita") -> Refusal? {
   piece = Piece.read(text) else panic("that isn't a piece")
   approval = Approval { by, revision: @revision, at: Moment.epoch() }
-  @approve(design, pieces.all_faults(design), piece, approval)
+  @approve(design, faults.find(design), piece, approval)
 }
 
 fn approved_house() -> Review {
@@ -125,7 +125,7 @@ fn expect_true_withdrawals(listed: [Withdrawal], was: Model, now: Model, causes:
 }
 
 fn revise_both(edit review: Review, edit model: Model, next: Design) {
-  is_accepted = pieces.all_faults(next).is_empty()
+  is_accepted = faults.find(next).is_empty()
   expect is_accepted == Model { design: next }.is_valid()
   if not is_accepted { return }
 

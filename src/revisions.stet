@@ -6,7 +6,8 @@ import server/saved_state { Tx }
 import server/verbs { Verbs }
 import ./access { Person }
 import ./balance { Imbalance }
-import ./design { Airflows, Design, Fault, Flow, Nodes }
+import ./design { Airflows, Design, Flow, Nodes }
+import ./faults { Fault }
 import ./paging { Page, PageQuery }
 import ./pieces { Piece }
 import ./state { database, Project, Revision, State }
@@ -107,8 +108,8 @@ fn check_and_save(
 ) -> Response {
   current = state.latest_design(id, project)
   next = Design { tolerance: current.tolerance, nodes, airflows }
-  faults = pieces.all_faults(next)
-  if not faults.is_empty() { return invalid_design(faults) }
+  found = faults.find(next)
+  if not found.is_empty() { return invalid_design(found) }
   save(edit state, tx, id, project, current, next, source_authors)
 }
 

@@ -6,7 +6,8 @@ import server/saved_state { Tx }
 import server/store
 import ./board { Board }
 import ./coverage { covers }
-import ./design { Design, Fault }
+import ./design { Design }
+import ./faults { Fault }
 import ./pieces { Piece, builds_on }
 import ./review { Approval, Review, Withdrawal, is_affected, is_changed }
 
@@ -128,13 +129,18 @@ pub fn State.latest_design(self, id: Str, project: Project) -> Design {
   @designs.get((id, project.review.revision)) else panic("every revision has a design")
 }
 
-// `design` is that of this revision. Finding the faults of a large one is too slow to repeat for
-// each approval.
-pub fn State.faults_of(edit self, id: Str, revision: Int, design: Design) -> List<Fault> {
+// Returns what `faults.find` does, which for a large design is too slow to repeat for each
+// approval. `design` is that of this revision.
+pub fn State.find_and_cache_faults(
+  edit self,
+  id: Str,
+  revision: Int,
+  design: Design,
+) -> List<Fault> {
   if @known_faults.get(id) is some(known) and known.revision == revision { return known.faults }
-  faults = pieces.all_faults(design)
-  @known_faults.put(id, KnownFaults { revision, faults })
-  faults
+  found = faults.find(design)
+  @known_faults.put(id, KnownFaults { revision, faults: found })
+  found
 }
 
 // Each start begins with an empty cache, so this holds whatever was saved.
@@ -146,8 +152,8 @@ spec fn State.knows_true_faults(self) -> Bool {
   }
 }
 
-spec fn are_faults_of(faults: [Fault], design: Design) -> Bool {
-  if pieces.all_faults(design) returns found { faults == found }
+spec fn are_faults_of(listed: [Fault], design: Design) -> Bool {
+  if faults.find(design) returns found { listed == found }
 }
 
 // Returns each piece's newest rejection, unless the piece has been approved since. Going backward
