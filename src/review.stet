@@ -63,11 +63,20 @@ pub type Refusal =
   | unbalanced(List<Imbalance>)
   | waiting_for(List<Piece>)
 
-pub spec fn Review.may_approve(self, design: Design, piece: Piece, approval: Approval) -> Bool {
+// All that it takes for a piece to be approved. `faults` are the design's, which has some only if
+// an earlier build saved it. One can hide rooms from the branch that serves them.
+pub spec fn Review.may_approve(
+  self,
+  design: Design,
+  faults: [Fault],
+  piece: Piece,
+  approval: Approval,
+) -> Bool {
   not @authors.has(approval.by)
     and approval.revision == @revision
     and is_in(design, piece)
     and not @approvals.has(piece)
+    and (piece is :room(_) or faults.is_empty())
     and (every node: Name {
       if covers_node(design, piece, node) { is_balanced(design, node) }
     })
@@ -76,8 +85,7 @@ pub spec fn Review.may_approve(self, design: Design, piece: Piece, approval: App
     })
 }
 
-// Returns why the piece can't be approved, or none if it now is. `faults` are the design's, which
-// has some only if an earlier build saved it. One can hide rooms from the branch that serves them.
+// Returns why the piece can't be approved, or none if it now is.
 pub fn Review.approve(
   edit self,
   design: Design,
@@ -85,8 +93,7 @@ pub fn Review.approve(
   piece: Piece,
   approval: Approval,
 ) -> Refusal? {
-  spec is_valid = piece is :room(_) or faults.is_empty()
-  claim (result is none) == (is_valid and (old self).may_approve(design, piece, approval))
+  claim (result is none) == (old self).may_approve(design, faults, piece, approval)
   claim if (old self).is_sound(design) { @is_sound(design) }
   claim if result is not none { identical(self, old self) }
   claim if result is none { @approvals.get(piece) == approval }
@@ -102,6 +109,7 @@ pub fn Review.approve(
   spec is_current = is_independent and approval.revision == old @revision
   spec exists = is_current and is_in(design, piece)
   spec is_open = exists and not (old @approvals).has(piece)
+  spec is_checkable = is_open and (piece is :room(_) or faults.is_empty())
   spec balances = every node: Name {
     if covers_node(design, piece, node) { is_balanced(design, node) }
   }
@@ -111,10 +119,10 @@ pub fn Review.approve(
     some(:outdated) => is_independent and not is_current
     some(:no_such_piece) => is_current and not exists
     some(:already_approved) => exists and not is_open
-    some(:invalid_design(found)) => is_open and not is_valid and found == faults
-    some(:unbalanced(found)) => is_open and is_valid and not balances and not found.is_empty()
-    some(:waiting_for(missing)) => is_open and is_valid and balances and not missing.is_empty()
-    none => is_open and is_valid and balances
+    some(:invalid_design(found)) => is_open and not is_checkable and found == faults
+    some(:unbalanced(found)) => is_checkable and not balances and not found.is_empty()
+    some(:waiting_for(missing)) => is_checkable and balances and not missing.is_empty()
+    none => is_checkable and balances
   }
 
   // A refusal names every covered node that's out of balance, and no other, with its true figures.
