@@ -4,7 +4,7 @@ import error
 import json
 import ./access { Person }
 import ./acknowledgements
-import ./changes { has_same_inputs }
+import ./changed_pieces { has_same_inputs }
 import ./decisions
 import ./design { Design }
 import ./notices { NoticeQuery }

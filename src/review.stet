@@ -2,7 +2,7 @@
 import json { Json }
 import server/store
 import ./balance { Imbalance, is_accurate, is_balanced }
-import ./changes { has_same_inputs }
+import ./changed_pieces { has_same_inputs }
 import ./coverage { covers, covers_node }
 import ./design { Design, Name }
 import ./faults { Fault }
@@ -215,7 +215,7 @@ pub fn Review.revise(edit self, before: Design, after: Design, author: Str) -> L
   spec was = self
   @revision += 1
   @authors.add(author)
-  withdrawals = @withdraw(before, changes.changed_pieces(before, after))
+  withdrawals = @withdraw(before, changed_pieces.between(before, after))
   prove every piece: Piece {
     if was.is_sound(before) and before.is_closed() and after.is_closed() and @approvals.has(piece) {
       @supports(after, piece)
@@ -265,13 +265,13 @@ proof fn unaffected_piece_is_supported(
   prove every lower: Piece {
     if builds_on(after, piece, lower) { builds_on(before, piece, lower) }
   } by {
-    changes.same_inputs_keep_dependencies(before, after, piece, lower)
+    changed_pieces.same_inputs_keep_dependencies(before, after, piece, lower)
   }
 
   prove every node: Name {
     if piece_at(after, node) == piece { is_balanced(after, node) }
   } by {
-    changes.same_inputs_keep_balance(before, after, piece, node)
+    changed_pieces.same_inputs_keep_balance(before, after, piece, node)
   }
 }
 

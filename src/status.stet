@@ -6,7 +6,7 @@ import server/http { Request, SignedIn }
 import server/verbs { Verbs }
 import ./access { Person }
 import ./balance { Imbalance }
-import ./changes { has_same_inputs }
+import ./changed_pieces { has_same_inputs }
 import ./design { Airflows, Design, Name, Nodes }
 import ./inputs { Change }
 import ./pieces { Piece, piece_at }

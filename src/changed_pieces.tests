@@ -2,7 +2,7 @@ import ./design { Room }
 import ./samples { airflow, house, house_with_flow, junction, room }
 
 fn changed_in(after: Design) -> List<Text> {
-  changed_pieces(house(), after).map(piece => "{piece}").sorted()
+  between(house(), after).map(piece => "{piece}").sorted()
 }
 
 fn changed_by(change: fn(edit Design)) -> List<Text> {

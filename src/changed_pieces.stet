@@ -28,7 +28,7 @@ spec fn is_part_of(design: Design, piece: Piece, node: Name) -> Bool {
 }
 
 // Returns the pieces of `before` whose own inputs were edited, added to or removed.
-pub fn changed_pieces(before: Design, after: Design) -> Set<Piece> {
+pub fn between(before: Design, after: Design) -> Set<Piece> {
   claim every piece: Piece {
     result.has(piece) == (is_in(before, piece) and not has_same_inputs(before, after, piece))
   }
