@@ -4,8 +4,8 @@ import server/http { Request, SignedIn }
 import server/verbs { Verbs }
 import ./access { Person }
 import ./board { ApprovedInputs, Notice, Notices }
+import ./changes { Change }
 import ./design { Airflows, Design, Name, Nodes }
-import ./inputs { Change }
 import ./paging { Page, PageSize }
 import ./pieces { Piece }
 import ./state { database, State }
@@ -63,9 +63,9 @@ spec fn Entry.shows(self, notice: Notice, approved: ApprovedInputs, id: Str) -> 
       :stop => @kind == "stop" and @changes is none
       :removed => @kind == "removed" and @changes is none
       :resume(previous) => @kind == "resume"
-        and @changes is some(changes)
+        and @changes is some(listed)
         and approved.row((id, "{notice.piece}", previous)) is some(earlier)
-        and inputs.are_differences(changes, earlier, own)
+        and changes.are_differences(listed, earlier, own)
     }
 }
 
@@ -111,14 +111,14 @@ fn entry(approved: ApprovedInputs, id: Str, number: Int, notice: Notice) -> Entr
     :removed => "removed"
   }
 
-  changes = if notice.kind is :resume(previous) {
-    some(inputs.differences(inputs_in(approved, id, piece, previous), own))
+  changed = if notice.kind is :resume(previous) {
+    some(changes.between(inputs_in(approved, id, piece, previous), own))
   } else {
     none
   }
 
   (nodes, airflows) = (in_name_order(own.nodes), in_name_order(own.airflows))
-  Entry { number, kind, piece, at, approved_on, nodes, airflows, changes }
+  Entry { number, kind, piece, at, approved_on, nodes, airflows, changes: changed }
 }
 
 fn inputs_in(approved: ApprovedInputs, id: Str, piece: Piece, revision: Int) -> Design {

@@ -7,8 +7,9 @@ import server/verbs { Verbs }
 import ./access { Person }
 import ./balance { Imbalance }
 import ./changed_pieces { has_same_inputs }
+import ./changes { Change }
 import ./design { Airflows, Design, Name, Nodes }
-import ./inputs { Change }
+import ./inputs
 import ./pieces { Piece, piece_at }
 import ./review { Approval, Review }
 import ./state { database, Decision, State }
@@ -84,7 +85,7 @@ pub fn comparison(state: State, person: Person, id: Str, asked: Str) -> Comparis
     piece,
     approved_on,
     revision: project.review.revision,
-    changes: inputs.differences(inputs.covered(before, piece), inputs.covered(after, piece)),
+    changes: changes.between(inputs.covered(before, piece), inputs.covered(after, piece)),
   }
 }
 
