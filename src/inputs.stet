@@ -7,7 +7,7 @@ import ./pieces { Piece, piece_at }
 pub fn own(design: Design, piece: Piece) -> Design {
   claim are_own(result, design, piece)
 
-  around(design, design.nodes.filter((name, _) => piece_at(design, name) == piece))
+  cut_out(design, design.nodes.filter((name, _) => piece_at(design, name) == piece))
 }
 
 pub spec fn are_own(part: Design, design: Design, piece: Piece) -> Bool {
@@ -26,10 +26,11 @@ pub fn covered(design: Design, piece: Piece) -> Design {
   }
 
   names = Set.of(coverage.covered_nodes(design, piece))
-  around(design, design.nodes.filter((name, _) => names.has(name)))
+  cut_out(design, design.nodes.filter((name, _) => names.has(name)))
 }
 
-fn around(design: Design, take nodes: Nodes) -> Design {
+// Returns the tolerance, these nodes, and the airflows into and out of them.
+pub fn cut_out(design: Design, take nodes: Nodes) -> Design {
   claim is_cut_from(result, design) and identical(result.nodes, old nodes)
 
   airflows = design.airflows.filter((_, each) => nodes.has(each.from) or nodes.has(each.to))

@@ -1,8 +1,8 @@
 // An HTTP service for reviewing ventilation duct designs. NOTES.md lists the rules that must always
 // hold, and README.md says what checks each.
 //
-// - design, faults, balance, pieces, coverage, changed_pieces, inputs, changes and review are the
-//   rules, as pure functions.
+// - design, faults, balance, pieces, coverage, changed_pieces, inputs, changes, name_order and
+//   review are the rules, as pure functions.
 // - state has the stored data, and what every change to it has to keep true. board has its notices,
 //   and backlog posts those of projects that are older than notices.
 // - access says who may do what, and users, projects, revisions, decisions, status, notices and

@@ -6,10 +6,10 @@ import ./access { Person }
 import ./board { ApprovedInputs, Notice, Notices }
 import ./changes { Change }
 import ./design { Airflows, Design, Name, Nodes }
+import ./name_order { in_name_order }
 import ./paging { Page, PageSize }
 import ./pieces { Piece }
 import ./state { database, State }
-import ./status { in_name_order }
 
 pub fn add_routes(edit router: http.Router<Text>) { router.read("GET /projects/:id/notices", list) }
 

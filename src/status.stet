@@ -10,6 +10,7 @@ import ./changed_pieces { has_same_inputs }
 import ./changes { Change }
 import ./design { Airflows, Design, Name, Nodes }
 import ./inputs
+import ./name_order { has_one_order, in_name_order, is_in_name_order }
 import ./pieces { Piece, piece_at }
 import ./review { Approval, Review }
 import ./state { database, Decision, State }
@@ -131,31 +132,18 @@ pub spec fn Approved.is_view_of(self, design: Design, review: Review) -> Bool {
     and is_in_name_order(@airflows)
 }
 
-spec fn is_in_name_order<V: Copy>(entries: Map<Name, V>) -> Bool {
-  entries.entry_list().strictly_sorted((a, b) => a.key < b.key)
-}
-
 fn approved_part(design: Design, review: Review) -> Approved {
   claim result.is_view_of(design, review)
 
   nodes = design.nodes.filter(
     (name, _) => piece_at(design, name) is some(piece) and review.approvals.has(piece)
   )
-  airflows =
-    design.airflows.filter((_, airflow) => nodes.has(airflow.from) or nodes.has(airflow.to))
+  part = inputs.cut_out(design, nodes)
   Approved {
     approvals: review.approvals,
-    nodes: in_name_order(nodes),
-    airflows: in_name_order(airflows),
+    nodes: in_name_order(part.nodes),
+    airflows: in_name_order(part.airflows),
   }
-}
-
-// The design's own order comes from its latest revision, so it would give unapproved work away.
-pub fn in_name_order<V: Copy>(entries: Map<Name, V>) -> Map<Name, V> {
-  claim every name: Name { identical(result.get(name), entries.get(name)) }
-  claim is_in_name_order(result)
-
-  Map.of(entries.keys().sorted(), name => (name, entries[name]))
 }
 
 // Two designs look the same to an installer if the approved pieces have the same inputs in both.
@@ -182,13 +170,4 @@ pub proof fn views_agree(
 
   has_one_order(one.nodes, other.nodes)
   has_one_order(one.airflows, other.airflows)
-}
-
-proof fn has_one_order<V: Copy>(one: Map<Name, V>, other: Map<Name, V>) {
-  require is_in_name_order(one), is_in_name_order(other)
-  require every name: Name { identical(one.get(name), other.get(name)) }
-  claim identical(one, other)
-
-  maps_go_by_entries()
-  same_members_sorted(one.entry_list(), other.entry_list(), (a, b) => a.key < b.key)
 }
