@@ -1,15 +1,12 @@
 // Reviewers' decisions, and the history of them.
-import error
 import json { Json }
 import server/http { Created, Reply, Request, Response, SignedIn }
 import server/verbs { Verbs }
 import ./access { Person }
-import ./balance { Imbalance }
-import ./design { Flow }
 import ./paging { Page, PageQuery }
 import ./pieces { Piece }
-import ./review { Approval, Refusal }
-import ./revisions
+import ./refusals
+import ./review { Approval }
 import ./state { Comment, database, Decision, State, Verdict }
 
 pub fn add_routes(edit router: http.Router<Text>) {
@@ -46,7 +43,7 @@ fn approve(caller: SignedIn<Text>, request: Request, id: Str, sent: NewApproval)
     faults = state.find_and_cache_faults(id, project.review.revision, design)
     approval = Approval { by, revision, at }
     if project.review.approve(design, faults, piece, approval) is some(refusal) {
-      return refuse(refusal, design.tolerance)
+      return refusals.of_approval(refusal, design.tolerance)
     }
 
     decision = Decision { piece, verdict: :approved, revision, by, at, comment }
@@ -55,37 +52,6 @@ fn approve(caller: SignedIn<Text>, request: Request, id: Str, sent: NewApproval)
     state.projects.put(id, project)
     Created(entry(project.decision_count, decision)).respond()
   })
-}
-
-data Unbalanced is Json {
-  error: Text = "unbalanced",
-  message: Text,
-  tolerance: Flow,
-  imbalances: List<Imbalance>,
-}
-
-data Waiting is Json {
-  error: Text = "waiting_for_approvals",
-  message: Text,
-  waiting_for: List<Piece>,
-}
-
-fn refuse(refusal: Refusal, tolerance: Flow) -> Response {
-  match refusal {
-    :own_work => fail error.forbidden("you have worked on this design", code: "own_work")
-    :outdated => fail revisions.outdated()
-    :no_such_piece => fail no_such_piece()
-    :already_approved => fail error.conflict("it's already approved", code: "already_approved")
-    :invalid_design(faults) => revisions.invalid_design(faults)
-    :unbalanced(imbalances) => {
-      message = "air in doesn't match air out"
-      http.json(409, json.encode(Unbalanced { message, tolerance, imbalances }))
-    }
-    :waiting_for(waiting_for) => {
-      message = "what it builds on has to be approved first"
-      http.json(409, json.encode(Waiting { message, waiting_for }))
-    }
-  }
 }
 
 // Unlike an approval, a rejection has to give a reason. `is_blank` would refuse zero-width
@@ -97,9 +63,9 @@ fn reject(caller: SignedIn<Text>, request: Request, id: Str, sent: NewRejection)
   NewRejection { piece, revision, comment } = sent
   database.write(request, caller, (state, tx) => {
     var project = access.project(state, access.writer(tx), id, :decide)
-    if revision != project.review.revision { fail revisions.outdated() }
+    if revision != project.review.revision { fail refusals.outdated() }
     design = state.latest_design(id, project)
-    if not pieces.pieces_of(design).has(piece) { fail no_such_piece() }
+    if not pieces.pieces_of(design).has(piece) { fail refusals.no_such_piece() }
 
     decision = Decision { piece, verdict: :rejected, revision, by: tx.user_id, at: tx.now, comment }
     state.record(id, edit project, decision)
@@ -111,10 +77,6 @@ fn reject(caller: SignedIn<Text>, request: Request, id: Str, sent: NewRejection)
     state.projects.put(id, project)
     Created(reply).respond()
   })
-}
-
-fn no_such_piece() -> error.Error {
-  error.new(404, "the design has no such piece", code: "no_such_piece")
 }
 
 fn list(caller: SignedIn<Text>, request: Request, id: Str, query: PageQuery) -> Page<Entry> {

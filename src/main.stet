@@ -6,7 +6,8 @@
 // - state has the stored data, and what every change to it has to keep true. board has its notices,
 //   and backlog posts those of projects that are older than notices.
 // - access says who may do what, and users, projects, revisions, decisions, status, notices and
-//   acknowledgements are the routes. administrator reads and checks ADMIN_TOKEN.
+//   acknowledgements are the routes. refusals has the replies that they share. administrator reads
+//   and checks ADMIN_TOKEN.
 // - privacy proves that no GET gives a project away to an outsider, or its drafts to an installer.
 
 import cores

@@ -7,9 +7,10 @@ import server/verbs { Verbs }
 import ./access { Person }
 import ./balance { Imbalance }
 import ./design { Airflows, Design, Flow, Nodes }
-import ./faults { Fault }
+import ./faults
 import ./paging { Page, PageQuery }
 import ./pieces { Piece }
+import ./refusals
 import ./state { database, Project, Revision, State }
 
 pub fn add_routes(edit router: http.Router<Text>) {
@@ -26,7 +27,6 @@ pub fn add_routes(edit router: http.Router<Text>) {
 // `based_on` is the revision that the engineer started from, so nobody undoes a colleague's work
 // without having seen it.
 data Submission is Json { based_on: Int, nodes: Nodes, airflows: Airflows }
-data Invalid is Json { error: Text = "invalid_design", message: Text, faults: List<Fault> }
 
 fn submit(
   caller: SignedIn<Text>,
@@ -40,7 +40,7 @@ fn submit(
 
   database.write(request, caller, (state, tx) => {
     project = access.project(state, access.writer(tx), id, :revise)
-    if sent.based_on != project.review.revision { fail outdated() }
+    if sent.based_on != project.review.revision { fail refusals.outdated() }
     check_and_save(edit state, tx, id, project, sent.nodes, sent.airflows)
   })
 }
@@ -63,7 +63,7 @@ fn save_copy(edit state: State, tx: Tx, id: Str, sent: NewCopy) -> Response {
   claim credits_copy(old state, state, id, sent, tx.user_id)
 
   project = access.project(state, access.writer(tx), id, :revise)
-  if sent.based_on != project.review.revision { fail outdated() }
+  if sent.based_on != project.review.revision { fail refusals.outdated() }
 
   source = whole(state, access.writer(tx), sent.project, sent.revision)
   authors = state.authors_as_of(sent.project, sent.revision)
@@ -109,16 +109,8 @@ fn check_and_save(
   current = state.latest_design(id, project)
   next = Design { tolerance: current.tolerance, nodes, airflows }
   found = faults.find(next)
-  if not found.is_empty() { return invalid_design(found) }
+  if not found.is_empty() { return refusals.invalid_design(found) }
   save(edit state, tx, id, project, current, next, source_authors)
-}
-
-pub fn invalid_design(take faults: List<Fault>) -> Response {
-  http.json(422, json.encode(Invalid { message: "the design has faults", faults }))
-}
-
-pub fn outdated() -> error.Error {
-  error.conflict("that isn't the project's latest revision", code: "outdated_revision")
 }
 
 data NewTolerance is Json { tolerance: Flow }
