@@ -2,7 +2,7 @@
 import error
 import server/http { SignedIn }
 import server/saved_state { Tx }
-import ./state { administrator_role, Project, Role, State }
+import ./state { administrator_role, database, Project, Role, State }
 
 pub type Action = read_approved | read_work | revise | decide | acknowledge
 
@@ -59,6 +59,12 @@ pub fn project(state: State, person: Person, id: Str, action: Action) -> Project
   }
 
   error.found(state.projects.get(id))
+}
+
+// Refuses a caller as `project` would, before the handler reads what they sent or begins its write.
+// Roles can change after this, so the handler still gets its project from `project`.
+pub fn check_early(caller: SignedIn<Text>, id: Str, action: Action) {
+  _ = project(database.state(), reader(caller), id, action)
 }
 
 // The latest revision's number counts unapproved work, so an installer isn't told it.

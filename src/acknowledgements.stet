@@ -21,7 +21,7 @@ fn acknowledge(
   body: http.Later<Acknowledgement>,
 ) -> Response {
   // A caller who may not acknowledge is told that, whatever they've sent.
-  _ = access.project(database.state(), access.reader(caller), id, :acknowledge)
+  access.check_early(caller, id, :acknowledge)
   through = body.read().through
 
   database.write(request, caller, (state, tx) => {

@@ -28,6 +28,5 @@ fn post_batch(edit state: State, id: Str, size: Int) {
     last += 1
   }
 
-  design = state.designs.get((id, revision)) else panic("every revision has a design")
-  state.announce(id, last, design)
+  state.announce(id, last, state.design_at(id, revision))
 }

@@ -35,7 +35,7 @@ fn submit(
   body: http.Later<Submission>,
 ) -> Response {
   // A large body is costly to parse, so the role is checked before that, as well as in the write.
-  _ = access.project(database.state(), access.reader(caller), id, :revise)
+  access.check_early(caller, id, :revise)
   sent = body.read()
 
   database.write(request, caller, (state, tx) => {
@@ -50,7 +50,7 @@ data NewCopy is Json { based_on: Int, project: Text, revision: Int }
 
 fn add_copy(caller: SignedIn<Text>, request: Request, id: Str, sent: NewCopy) -> Response {
   // A repeated request skips the write, so the role is checked here too.
-  _ = access.project(database.state(), access.reader(caller), id, :revise)
+  access.check_early(caller, id, :revise)
   database.write(request, caller, (state, tx) => save_copy(edit state, tx, id, sent))
 }
 
@@ -182,7 +182,6 @@ fn show(caller: SignedIn<Text>, request: Request, id: Str, number: Int) -> Whole
 pub fn whole(state: State, person: Person, id: Str, number: Int) -> Whole {
   _ = access.project(state, person, id, :read_work)
   Revision { by, at, .. } = error.found(state.revisions.get((id, number)))
-  Design { tolerance, nodes, airflows } =
-    state.designs.get((id, number)) else panic("every revision has a design")
+  Design { tolerance, nodes, airflows } = state.design_at(id, number)
   Whole { revision: number, by, at, tolerance, nodes, airflows }
 }

@@ -125,8 +125,12 @@ pub fn State.read_through(self, id: Str, name: Str) -> Int {
   @marks.get((id, name))?.through else 0
 }
 
+pub fn State.design_at(self, id: Str, revision: Int) -> Design {
+  @designs.get((id, revision)) else panic("every revision has a design")
+}
+
 pub fn State.latest_design(self, id: Str, project: Project) -> Design {
-  @designs.get((id, project.review.revision)) else panic("every revision has a design")
+  @design_at(id, project.review.revision)
 }
 
 // Returns what `faults.find` does, which for a large design is too slow to repeat for each

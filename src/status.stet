@@ -69,7 +69,7 @@ fn show_changes(
   query: http.Later<PieceQuery>,
 ) -> Comparison {
   // A caller who may not ask is told that, whatever they've sent.
-  _ = access.project(database.state(), access.reader(caller), id, :read_work)
+  access.check_early(caller, id, :read_work)
   asked = query.read().piece
   database.read(request, state => comparison(state, access.reader(caller), id, asked))
 }
@@ -80,7 +80,7 @@ pub fn comparison(state: State, person: Person, id: Str, asked: Str) -> Comparis
   approved_on = state.board.approved_on.get((id, "{piece}"))
     else fail error.new(404, "that piece has never been approved", code: "never_approved")
 
-  before = state.designs.get((id, approved_on)) else panic("every revision has a design")
+  before = state.design_at(id, approved_on)
   after = state.latest_design(id, project)
   Comparison {
     piece,
