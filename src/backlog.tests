@@ -22,10 +22,10 @@ const history: List<(Int, Verdict, Text)> = [
 ]
 
 test "each request's notices are sorted by themselves, wherever a batch ends" {
-  var state = State {}, project = Project { name: "Flat", review: Review() }
-  for (revision, verdict, text) in history {
+  var state = State {}
+  for done, (revision, verdict, text) in history {
     piece = Piece.read(text) else panic("that isn't a piece")
-    state.record("p", edit project, Decision {
+    state.decisions.insert(("p", done + 1), Decision {
       piece,
       verdict,
       revision,
@@ -36,7 +36,7 @@ test "each request's notices are sorted by themselves, wherever a batch ends" {
     state.designs.put(("p", revision), flat(30))
   }
 
-  state.projects.put("p", project)
+  state.projects.put("p", Project { name: "Flat", review: Review(), decision_count: history.size })
   size = each(1..=15)
   while is_behind(state, "p") { post_batch(edit state, "p", size) }
 

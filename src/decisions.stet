@@ -47,10 +47,8 @@ fn approve(caller: SignedIn<Text>, request: Request, id: Str, sent: NewApproval)
     }
 
     decision = Decision { piece, verdict: :approved, revision, by, at, comment }
-    state.record(id, edit project, decision)
-    state.announce(id, project.decision_count, design)
-    state.projects.put(id, project)
-    Created(entry(project.decision_count, decision)).respond()
+    number = state.save_decision(tx, id, project, design, decision)
+    Created(entry(number, decision)).respond()
   })
 }
 
@@ -68,14 +66,9 @@ fn reject(caller: SignedIn<Text>, request: Request, id: Str, sent: NewRejection)
     if not pieces.pieces_of(design).has(piece) { fail refusals.no_such_piece() }
 
     decision = Decision { piece, verdict: :rejected, revision, by: tx.user_id, at: tx.now, comment }
-    state.record(id, edit project, decision)
-    reply = entry(project.decision_count, decision)
-
     withdrawals = project.review.reject(design, piece)
-    state.record_withdrawals(tx, id, edit project, withdrawals)
-    state.announce(id, project.decision_count, design)
-    state.projects.put(id, project)
-    Created(reply).respond()
+    number = state.save_decision(tx, id, project, design, decision, withdrawals)
+    Created(entry(number, decision)).respond()
   })
 }
 

@@ -1,13 +1,59 @@
 // Adding to a project's history, and the rules that tie it to the standing approvals.
 part of state
 
-// Adds a decision to the project's history. The caller saves the project afterward.
-pub fn State.record(edit self, id: Str, edit project: Project, take decision: Decision) {
+// Saves a reviewer's decision, and returns its number. `project` already has its effect, and
+// `design` is the latest.
+pub fn State.save_decision(
+  edit self,
+  tx: Tx,
+  id: Str,
+  take project: Project,
+  design: Design,
+  take decision: Decision,
+  withdrawals: [Withdrawal] = [],
+) -> Int {
+  @record(id, edit project, decision)
+  number = project.decision_count
+  @save_project(tx, id, project, design, withdrawals)
+  number
+}
+
+// Saves the design as the revision that `project` has just moved on to.
+pub fn State.save_revision(
+  edit self,
+  tx: Tx,
+  id: Str,
+  take project: Project,
+  design: Design,
+  source_authors: Set<Text>,
+  withdrawals: [Withdrawal],
+) {
+  key = (id, project.review.revision)
+  @revisions.insert(key, Revision { by: tx.user_id, at: tx.now, source_authors })
+  @designs.insert(key, design)
+  @save_project(tx, id, project, design, withdrawals)
+}
+
+// Every write that changes a project ends here, so none can leave out a notice.
+fn State.save_project(
+  edit self,
+  tx: Tx,
+  id: Str,
+  take project: Project,
+  design: Design,
+  withdrawals: [Withdrawal],
+) {
+  @record_withdrawals(tx, id, edit project, withdrawals)
+  @announce(id, project.decision_count, design)
+  @projects.put(id, project)
+}
+
+fn State.record(edit self, id: Str, edit project: Project, take decision: Decision) {
   project.decision_count += 1
   @decisions.insert((id, project.decision_count), decision)
 }
 
-pub fn State.record_withdrawals(
+fn State.record_withdrawals(
   edit self,
   tx: Tx,
   id: Str,
@@ -55,7 +101,7 @@ pub fn State.record_withdrawals(
 }
 
 // Posts the notices that are due for the project's decisions up to number `last`, which ends a
-// request. `design` is that of the revision that they're on.
+// request. `design` is that of the revision that they're on. It's public for backlog.stet.
 pub fn State.announce(edit self, id: Str, last: Int, design: Design) {
   require @board.followed(id) <= last
   claim @board.followed(id) == last and @board.adds_to(old @board, id)

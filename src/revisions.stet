@@ -142,12 +142,8 @@ fn save(
 
   withdrawals = project.review.revise(current, next, tx.user_id)
   project.review.credit(source_authors)
-  state.record_withdrawals(tx, id, edit project, withdrawals)
-  state.announce(id, project.decision_count, next)
   revision = project.review.revision
-  state.revisions.insert((id, revision), Revision { by: tx.user_id, at: tx.now, source_authors })
-  state.designs.insert((id, revision), next)
-  state.projects.put(id, project)
+  state.save_revision(tx, id, project, next, source_authors, withdrawals)
   Created(Saved { revision, withdrawn: withdrawals.map(each => each.piece), imbalances }).respond()
 }
 

@@ -82,11 +82,14 @@ test "history is never rewritten" {
 fn revise(edit state: State, next: Design, by: Str) {
   var project = state.projects.get("p") else panic("the project is missing")
   withdrawals = project.review.revise(house(), next, by)
-  state.record_withdrawals(saved_state.fake_tx(by, Moment.epoch()), "p", edit project, withdrawals)
-  state.revisions.insert(("p", 2), Revision { by, at: Moment.epoch() })
-  state.designs.insert(("p", 2), next)
-  state.projects.put("p", project)
-  announce(edit state)
+  state.save_revision(
+    saved_state.fake_tx(by, Moment.epoch()),
+    "p",
+    project,
+    next,
+    Set(),
+    withdrawals,
+  )
 }
 
 test "a revision is credited to whoever saves it" {

@@ -16,7 +16,8 @@ fn state_after(events: [Event]) -> State {
     var project = Project { name: id, review: Review() }
     for at, event in events {
       if event.is_elsewhere != (id == ids[1]) { continue }
-      state.record(id, edit project, Decision {
+      project.decision_count += 1
+      state.decisions.insert((id, project.decision_count), Decision {
         piece: some_pieces[event.piece],
         verdict: event.verdict,
         revision: at,
