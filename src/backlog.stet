@@ -12,13 +12,17 @@ pub fn clear() {
   }
 }
 
-fn is_behind(state: State, id: Str) -> Bool { state.board.followed(id) < state.decision_count(id) }
+fn is_behind(state: State, id: Str) -> Bool { state.board.followed(id) < history_size(state, id) }
+
+fn history_size(state: State, id: Str) -> Int {
+  state.projects.read(id, project => project.decision_count) else 0
+}
 
 // A batch keeps to one revision. It only goes past `size` decisions to finish a request.
 fn post_batch(edit state: State, id: Str, size: Int) {
   require is_behind(state, id)
 
-  (done, count) = (state.board.followed(id), state.decision_count(id))
+  (done, count) = (state.board.followed(id), history_size(state, id))
   revision = (state.decisions.get((id, done + 1)) else panic("the history has no gaps")).revision
   var last = done + 1
   while last < count

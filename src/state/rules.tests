@@ -1,7 +1,7 @@
 // These tests break each rule in `State.rules` on purpose. The routes never do, so nothing else
 // would notice if a rule were weakened.
-import ./design { Name }
-import ./samples { house, house_with_flow }
+import /src/design { Name }
+import /src/samples { house, house_with_flow }
 
 // Ann has saved revision 1 of the project "p", and Rita has approved its bedroom.
 fn start() -> State {
