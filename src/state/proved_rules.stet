@@ -59,31 +59,8 @@ spec fn rejects_exactly(before: State, after: State) -> Bool {
   }
 }
 
-// A stored withdrawal is of a piece that was itself changed or rejected, or else it names one that
-// it was built on directly, and that lost its approval in the same change.
-spec fn gives_true_causes(before: State, after: State) -> Bool {
-  every id: Text, number: Int {
-    if before.projects.row(id) is some(was)
-        and after.projects.row(id) is some(now)
-        and was.decision_count < number <= now.decision_count
-        and after.decisions.row((id, number)) is some(decision)
-        and decision.verdict is :withdrawn
-        and before.designs.row((id, was.review.revision)) is some(old_design)
-        and after.designs.row((id, now.review.revision)) is some(new_design) {
-      match decision.built_on {
-        none => is_changed(old_design, new_design, decision.piece) or any earlier: Int {
-          was.decision_count < earlier < number
-            and after.outcome(id, earlier) == (decision.piece, Verdict.rejected)
-        }
-        some(lower) => builds_on(old_design, decision.piece, lower)
-          and was.review.approvals.has(lower)
-          and not now.review.approvals.has(lower)
-      }
-    }
-  }
-}
-
-// Each start begins with an empty cache, so this holds whatever was saved.
+// The cache has only true faults. Each start begins with it empty, so this holds whatever was
+// saved.
 spec fn State.knows_true_faults(self) -> Bool {
   every id: Text {
     if @known_faults.row(id) is some(known) {
@@ -122,6 +99,30 @@ spec fn revises_one_project(before: State, after: State) -> Bool {
         and every number: Int {
           identical(after.designs.row((other, number)), before.designs.row((other, number)))
         }
+    }
+  }
+}
+
+// A stored withdrawal is of a piece that was itself changed or rejected, or else it names one that
+// it was built on directly, and that lost its approval in the same change.
+spec fn gives_true_causes(before: State, after: State) -> Bool {
+  every id: Text, number: Int {
+    if before.projects.row(id) is some(was)
+        and after.projects.row(id) is some(now)
+        and was.decision_count < number <= now.decision_count
+        and after.decisions.row((id, number)) is some(decision)
+        and decision.verdict is :withdrawn
+        and before.designs.row((id, was.review.revision)) is some(old_design)
+        and after.designs.row((id, now.review.revision)) is some(new_design) {
+      match decision.built_on {
+        none => is_changed(old_design, new_design, decision.piece) or any earlier: Int {
+          was.decision_count < earlier < number
+            and after.outcome(id, earlier) == (decision.piece, Verdict.rejected)
+        }
+        some(lower) => builds_on(old_design, decision.piece, lower)
+          and was.review.approvals.has(lower)
+          and not now.review.approvals.has(lower)
+      }
     }
   }
 }

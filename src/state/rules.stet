@@ -1,5 +1,8 @@
-// The rules that every change to the stored data has to follow. Nothing here calls the code that
-// makes the changes, so a slip can't hide in both.
+// The rules that every change to the stored data has to follow. `rules` lists them, and they're
+// defined below it in the same order, each with its helpers. Nothing here calls the code that makes
+// the changes, so a slip can't hide in both.
+//
+// Each rule is `inline`, so that the proof for each route sees its body.
 part of state
 
 pub State is saved_state.Stored {
@@ -9,178 +12,128 @@ pub State is saved_state.Stored {
     if @users.get(user.id)?.token_hash != hash { fail error.new(401, code: "token_revoked") }
   }
 
+  // Each `keeps_rule` is proved of every route, and is also checked whenever a change is saved.
   fn rules(before: State, after: State, edit tx: Tx) {
-    // A new table won't compile until it's listed here.
+    // A new table won't compile until it's listed here, so think about which rules it needs.
     State {
-      users,
-      projects,
-      roles,
-      marks,
-      revisions,
-      designs,
-      decisions,
+      users: _,
+      projects: _,
+      roles: _,
+      marks: _,
+      revisions: _,
+      designs: _,
+      decisions: _,
       board: _,
       known_faults: _,
     } = after
 
-    // Work is credited by name, so a name has to mean the same person for good.
-    users_stay = users.all_changes(before.users, (_, _, user) => user is not none)
-    kept_users = tx.keeps_rule("a user is never removed", users_stay)
+    // Users and roles.
+    kept_users = tx.keeps_rule("a user is never removed", users_stay(before, after))
     proved require kept_users
 
-    same_people = users.all_changes(before.users, (_, _, _) => false)
-      and roles.all_changes(before.roles, (_, _, _) => false)
-    kept_people = tx.keeps_rule(
+    kept_roles = tx.keeps_rule(
       "only the administrator changes users and roles",
-      same_people or tx.role >= administrator_role,
+      only_administrator_changes_people(before, after, tx),
     )
-    proved require kept_people
+    proved require kept_roles
 
-    history_stays = revisions.all_old_rows(before.revisions, _ => false)
-      and designs.all_old_rows(before.designs, _ => false)
-      and decisions.all_old_rows(before.decisions, _ => false)
-    kept_history = tx.keeps_rule("history is never rewritten", history_stays)
+    // History and revisions.
+    kept_history = tx.keeps_rule("history is never rewritten", history_stays(before, after))
     proved require kept_history
 
-    authors_stay = projects.all_changes(before.projects, (_, old_project, new_project) => {
-      was = old_project else return true
-      now = new_project else return false
-      now.review.authors.has_all(was.review.authors)
-        and (now.review.revision == was.review.revision or now.review.authors.has(tx.user_id))
-    })
-
-    kept_authors = tx.keeps_rule("whoever revises a design is its author for good", authors_stay)
+    kept_authors = tx.keeps_rule(
+      "whoever revises a design is its author for good",
+      authors_stay(before, after, tx),
+    )
     proved require kept_authors
 
-    in_sequence = projects.all_changes(before.projects, (id, _, _) => {
-      number = after.revision(id) else return true
-      before.revision(id) == number
-        or (moves_to(before, after, id, number)
-          and revisions.has((id, number))
-          and designs.has((id, number)))
-    })
-      and designs.all_changes(before.designs, ((id, number), _, _) => {
-        moves_to(before, after, id, number)
-      })
-      and revisions.all_changes(before.revisions, ((id, number), _, revision) => {
-        moves_to(before, after, id, number)
-          and revision?.by == tx.user_id
-          and revision?.at == tx.now
-      })
-
-    kept_sequence = tx.keeps_rule("each revision is stored in turn, as it was made", in_sequence)
+    kept_sequence = tx.keeps_rule(
+      "each revision is stored in turn, as it was made",
+      revisions_are_in_sequence(before, after, tx),
+    )
     proved require kept_sequence
 
-    by_others = projects.all_changes(before.projects, (_, old_project, new_project) => {
-      review = (new_project else return true).review
-      review.approvals.all((piece, approval) => {
-        (old_project is some(was) and was.review.approvals.get(piece) == approval)
-          or (approval.by == tx.user_id
-            and not review.authors.has(tx.user_id)
-            and approval.revision == review.revision)
-      })
-    })
+    // Approvals and decisions.
+    kept_independence = tx.keeps_rule(
+      "nobody approves their own work or an outdated revision",
+      approvals_are_independent_and_current(before, after, tx),
+    )
+    proved require kept_independence
 
-    kept_by_others =
-      tx.keeps_rule("nobody approves their own work or an outdated revision", by_others)
-    proved require kept_by_others
+    kept_signatures = tx.keeps_rule(
+      "a decision has its true number, author, time and revision",
+      decisions_are_signed(before, after, tx),
+    )
+    proved require kept_signatures
 
-    signed = decisions.all_changes(before.decisions, (key, _, decision) => {
-      is_signed(before, after, tx, key, decision else return true)
-    })
+    kept_effects = tx.keeps_rule(
+      "a decision is only stored if it takes effect",
+      decisions_take_effect(before, after),
+    )
+    proved require kept_effects
 
-    kept_signed = tx.keeps_rule("a decision has its true number, author, time and revision", signed)
-    proved require kept_signed
+    kept_records = tx.keeps_rule(
+      "each approval and withdrawal is stored, once",
+      approvals_and_withdrawals_are_stored(before, after),
+    )
+    proved require kept_records
 
-    happened = decisions.all_changes(before.decisions, ((id, _), _, decision) => {
-      took_effect(before, after, id, decision else return true)
-    })
+    kept_causes = tx.keeps_rule(
+      "only a revision or a rejection withdraws an approval",
+      withdrawals_have_causes(before, after),
+    )
+    proved require kept_causes
 
-    kept_happened = tx.keeps_rule("a decision is only stored if it takes effect", happened)
-    proved require kept_happened
+    kept_reviewers = tx.keeps_rule(
+      "only a project's reviewers approve or reject",
+      only_reviewers_decide(before, after, tx),
+    )
+    proved require kept_reviewers
 
-    recorded = all_reviews(before, after, accounts_for)
-    kept_recorded = tx.keeps_rule("each approval and withdrawal is stored, once", recorded)
-    proved require kept_recorded
+    kept_reasons =
+      tx.keeps_rule("a rejection gives a reason", rejections_give_reasons(before, after))
+    proved require kept_reasons
 
-    caused = all_reviews(before, after, has_cause)
-    kept_caused = tx.keeps_rule("only a revision or a rejection withdraws an approval", caused)
-    proved require kept_caused
+    // Who may change a design.
+    kept_engineers = tx.keeps_rule(
+      "only a project's engineers change its nodes and airflows",
+      only_engineers_change_nodes_and_airflows(before, after, tx),
+    )
+    proved require kept_engineers
 
-    by_reviewers = decisions.all_changes(before.decisions, ((id, _), _, decision) => {
-      decision?.verdict == :withdrawn or before.roles.get((id, tx.user_id)) == :reviewer
-    })
-
-    kept_by_reviewers = tx.keeps_rule("only a project's reviewers approve or reject", by_reviewers)
-    proved require kept_by_reviewers
-
-    explained = decisions.all_changes(before.decisions, (_, _, decision) => {
-      decision?.verdict != :rejected
-        or (decision?.comment is some(comment) and comment.chars.any(c => not c.is_space()))
-    })
-
-    kept_explained = tx.keeps_rule("a rejection gives a reason", explained)
-    proved require kept_explained
-
-    by_engineers = designs.all_changes(before.designs, ((id, number), _, design) => {
-      if before.roles.get((id, tx.user_id)) == :engineer { return true }
-      now = design else return true
-      if number == 0 and now.nodes.is_empty() and now.airflows.is_empty() { return true }
-      was = before.designs.get((id, number - 1)) else return false
-      now.nodes == was.nodes and now.airflows == was.airflows
-    })
-
-    kept_by_engineers =
-      tx.keeps_rule("only a project's engineers change its nodes and airflows", by_engineers)
-    proved require kept_by_engineers
-
-    // A new project's first design has no earlier one, so this covers adding a project too.
-    by_administrator = tx.role >= administrator_role
-      or designs.all_changes(before.designs, ((id, number), _, design) => {
-        before.designs.read((id, number - 1), was => was.tolerance) == design?.tolerance
-      })
-
-    kept_tolerance = tx.keeps_rule("only the administrator sets a tolerance", by_administrator)
+    kept_tolerance = tx.keeps_rule(
+      "only the administrator sets a tolerance",
+      only_administrator_sets_tolerance(before, after, tx),
+    )
     proved require kept_tolerance
 
-    may_revise = tx.role >= administrator_role
-      or designs.all_changes(
-        before.designs,
-        ((id, _), _, _) => before.roles.get((id, tx.user_id)) == :engineer,
-      )
-    kept_may_revise =
-      tx.keeps_rule("only a project's engineers, or the administrator, revise it", may_revise)
-    proved require kept_may_revise
+    kept_revisers = tx.keeps_rule(
+      "only a project's engineers, or the administrator, revise it",
+      only_engineers_or_administrator_revise(before, after, tx),
+    )
+    proved require kept_revisers
 
-    notices_stay = after.board.notices.all_old_rows(before.board.notices, _ => false)
-      and after.board.approved_inputs.all_old_rows(before.board.approved_inputs, _ => false)
-    kept_notices = tx.keeps_rule("a notice is never changed or removed", notices_stay)
+    // Notices and marks.
+    kept_notices =
+      tx.keeps_rule("a notice is never changed or removed", notices_stay(before, after))
     proved require kept_notices
 
-    announced = projects.all_changes(before.projects, (id, _, _) => {
-      after.decision_count(id) == before.decision_count(id)
-        or after.decision_count(id) == after.board.followed(id)
-    })
-      and after.board.progress.all_changes(before.board.progress, (id, _, _) => {
-        before.board.followed(id) <= after.board.followed(id) <= after.decision_count(id)
-      })
+    kept_announcements = tx.keeps_rule(
+      "each decision gets its notices at once, and only once",
+      decisions_are_announced(before, after),
+    )
+    proved require kept_announcements
 
-    kept_announced =
-      tx.keeps_rule("each decision gets its notices at once, and only once", announced)
-    proved require kept_announced
-
-    marks_rise = marks.all_changes(before.marks, ((id, name), was, mark) => {
-      now = mark else return false
-      name == tx.user_id
-        and before.roles.get((id, name)) == :installer
-        and now.through > (was?.through else 0)
-        and before.board.notices.has((id, now.through))
-        and now.at == tx.now
-    })
-
-    kept_marks = tx.keeps_rule("a mark only rises, to a notice, by its own installer", marks_rise)
+    kept_marks = tx.keeps_rule(
+      "a mark only rises, to a notice, by its own installer",
+      marks_only_rise(before, after, tx),
+    )
     proved require kept_marks
 
+    // These seven are in proved_rules.stet, and never run. The tests in rules.tests break rules on
+    // purpose, so they set `skips_proof`. `keeps_rule` allows for that by itself, but a bare
+    // `proved require` needs this `if`. No route can set it, since package.stet forbids
+    // `skip_proof`.
     if not tx.skips_proof {
       proved require if before.is_sound() { after.is_sound() }
       proved require withdraws_exactly(before, after)
@@ -193,11 +146,51 @@ pub State is saved_state.Stored {
   }
 }
 
-fn State.decision_count(self, id: Str) -> Int {
-  @projects.read(id, project => project.decision_count) else 0
+// Users and roles.
+
+// Work is credited by name, so a name has to mean the same person for good.
+inline fn users_stay(before: State, after: State) -> Bool {
+  after.users.all_changes(before.users, (_, _, user) => user is not none)
 }
 
-fn State.revision(self, id: Str) -> Int? { @projects.read(id, project => project.review.revision) }
+inline fn only_administrator_changes_people(before: State, after: State, tx: Tx) -> Bool {
+  same_people = after.users.all_changes(before.users, (_, _, _) => false)
+    and after.roles.all_changes(before.roles, (_, _, _) => false)
+  same_people or tx.role >= administrator_role
+}
+
+// History and revisions.
+
+inline fn history_stays(before: State, after: State) -> Bool {
+  after.revisions.all_old_rows(before.revisions, _ => false)
+    and after.designs.all_old_rows(before.designs, _ => false)
+    and after.decisions.all_old_rows(before.decisions, _ => false)
+}
+
+inline fn authors_stay(before: State, after: State, tx: Tx) -> Bool {
+  after.projects.all_changes(before.projects, (_, old_project, new_project) => {
+    was = old_project else return true
+    now = new_project else return false
+    now.review.authors.has_all(was.review.authors)
+      and (now.review.revision == was.review.revision or now.review.authors.has(tx.user_id))
+  })
+}
+
+inline fn revisions_are_in_sequence(before: State, after: State, tx: Tx) -> Bool {
+  after.projects.all_changes(before.projects, (id, _, _) => {
+    number = after.revision(id) else return true
+    before.revision(id) == number
+      or (moves_to(before, after, id, number)
+        and after.revisions.has((id, number))
+        and after.designs.has((id, number)))
+  })
+    and after.designs.all_changes(before.designs, ((id, number), _, _) => {
+      moves_to(before, after, id, number)
+    })
+    and after.revisions.all_changes(before.revisions, ((id, number), _, revision) => {
+      moves_to(before, after, id, number) and revision?.by == tx.user_id and revision?.at == tx.now
+    })
+}
 
 // Whether the change took the project on to this revision from the one before, or began it at 0.
 fn moves_to(before: State, after: State, id: Str, number: Int) -> Bool {
@@ -207,8 +200,26 @@ fn moves_to(before: State, after: State, id: Str, number: Int) -> Bool {
   }
 }
 
-fn State.approval(self, id: Str, piece: Piece) -> Approval? {
-  try @projects.read(id, project => project.review.approvals.get(piece))
+fn State.revision(self, id: Str) -> Int? { @projects.read(id, project => project.review.revision) }
+
+// Approvals and decisions.
+
+inline fn approvals_are_independent_and_current(before: State, after: State, tx: Tx) -> Bool {
+  after.projects.all_changes(before.projects, (_, old_project, new_project) => {
+    review = (new_project else return true).review
+    review.approvals.all((piece, approval) => {
+      (old_project is some(was) and was.review.approvals.get(piece) == approval)
+        or (approval.by == tx.user_id
+          and not review.authors.has(tx.user_id)
+          and approval.revision == review.revision)
+    })
+  })
+}
+
+inline fn decisions_are_signed(before: State, after: State, tx: Tx) -> Bool {
+  after.decisions.all_changes(before.decisions, (key, _, decision) => {
+    is_signed(before, after, tx, key, decision else return true)
+  })
 }
 
 // A new decision takes one of the next numbers, and says who really made it, when, and on what.
@@ -220,6 +231,16 @@ fn is_signed(before: State, after: State, tx: Tx, key: (Text, Int), decision: De
     and after.revision(id) == decision.revision
 }
 
+fn State.decision_count(self, id: Str) -> Int {
+  @projects.read(id, project => project.decision_count) else 0
+}
+
+inline fn decisions_take_effect(before: State, after: State) -> Bool {
+  after.decisions.all_changes(before.decisions, ((id, _), _, decision) => {
+    took_effect(before, after, id, decision else return true)
+  })
+}
+
 // Whether the change did to the piece's approval what the decision says.
 fn took_effect(before: State, after: State, id: Str, decision: Decision) -> Bool {
   Decision { piece, verdict, revision, by, at, .. } = decision
@@ -229,6 +250,50 @@ fn took_effect(before: State, after: State, id: Str, decision: Decision) -> Bool
     :withdrawn => was is not none and now is none
     :rejected => now is none
   }
+}
+
+fn State.approval(self, id: Str, piece: Piece) -> Approval? {
+  try @projects.read(id, project => project.review.approvals.get(piece))
+}
+
+inline fn approvals_and_withdrawals_are_stored(before: State, after: State) -> Bool {
+  all_reviews(before, after, accounts_for)
+}
+
+// Whether these outcomes have each approval that was given or taken away.
+fn accounts_for(outcomes: Set<Outcome>, was: Review, now: Review) -> Bool {
+  now.approvals.all((piece, approval) => {
+    was.approvals.get(piece) == approval or outcomes.has((piece, :approved))
+  })
+    and was.approvals.all((piece, _) => {
+      now.approvals.has(piece) or outcomes.has((piece, :withdrawn))
+    })
+}
+
+inline fn withdrawals_have_causes(before: State, after: State) -> Bool {
+  all_reviews(before, after, has_cause)
+}
+
+// Whether the change revised the design or rejected a piece, if it took any approval away.
+fn has_cause(outcomes: Set<Outcome>, was: Review, now: Review) -> Bool {
+  now.revision != was.revision
+    or outcomes.any(((_, verdict)) => verdict is :rejected)
+    or was.approvals.all((piece, _) => now.approvals.has(piece))
+}
+
+// Tests each project that the change added or edited, given its new decisions and its review before
+// and after.
+inline fn all_reviews(
+  before: State,
+  after: State,
+  rule: fn(Set<Outcome>, Review, Review) -> Bool,
+) -> Bool {
+  after.projects.all_changes(before.projects, (id, old_project, new_project) => {
+    now = new_project else return true
+    was = old_project else Project { name: now.name, review: Review() }
+    outcomes = after.outcomes(id, was.decision_count, now.decision_count) else return false
+    was.decision_count <= now.decision_count and rule(outcomes, was.review, now.review)
+  })
 }
 
 type Outcome = (Piece, Verdict)
@@ -281,34 +346,69 @@ spec fn State.is_fresh(self, id: Str, done: Int, number: Int) -> Bool {
   }
 }
 
-// Whether these outcomes have each approval that was given or taken away.
-fn accounts_for(outcomes: Set<Outcome>, was: Review, now: Review) -> Bool {
-  now.approvals.all((piece, approval) => {
-    was.approvals.get(piece) == approval or outcomes.has((piece, :approved))
+inline fn only_reviewers_decide(before: State, after: State, tx: Tx) -> Bool {
+  after.decisions.all_changes(before.decisions, ((id, _), _, decision) => {
+    decision?.verdict == :withdrawn or before.roles.get((id, tx.user_id)) == :reviewer
   })
-    and was.approvals.all((piece, _) => {
-      now.approvals.has(piece) or outcomes.has((piece, :withdrawn))
+}
+
+inline fn rejections_give_reasons(before: State, after: State) -> Bool {
+  after.decisions.all_changes(before.decisions, (_, _, decision) => {
+    decision?.verdict != :rejected
+      or (decision?.comment is some(comment) and comment.chars.any(c => not c.is_space()))
+  })
+}
+
+// Who may change a design.
+
+inline fn only_engineers_change_nodes_and_airflows(before: State, after: State, tx: Tx) -> Bool {
+  after.designs.all_changes(before.designs, ((id, number), _, design) => {
+    if before.roles.get((id, tx.user_id)) == :engineer { return true }
+    now = design else return true
+    if number == 0 and now.nodes.is_empty() and now.airflows.is_empty() { return true }
+    was = before.designs.get((id, number - 1)) else return false
+    now.nodes == was.nodes and now.airflows == was.airflows
+  })
+}
+
+// A new project's first design has no earlier one, so this covers adding a project too.
+inline fn only_administrator_sets_tolerance(before: State, after: State, tx: Tx) -> Bool {
+  tx.role >= administrator_role
+    or after.designs.all_changes(before.designs, ((id, number), _, design) => {
+      before.designs.read((id, number - 1), was => was.tolerance) == design?.tolerance
     })
 }
 
-// Whether the change revised the design or rejected a piece, if it took any approval away.
-fn has_cause(outcomes: Set<Outcome>, was: Review, now: Review) -> Bool {
-  now.revision != was.revision
-    or outcomes.any(((_, verdict)) => verdict is :rejected)
-    or was.approvals.all((piece, _) => now.approvals.has(piece))
+inline fn only_engineers_or_administrator_revise(before: State, after: State, tx: Tx) -> Bool {
+  tx.role >= administrator_role or after.designs.all_changes(before.designs, ((id, _), _, _) => {
+    before.roles.get((id, tx.user_id)) == :engineer
+  })
 }
 
-// Tests each project that the change added or edited, given its new decisions and its review before
-// and after.
-inline fn all_reviews(
-  before: State,
-  after: State,
-  rule: fn(Set<Outcome>, Review, Review) -> Bool,
-) -> Bool {
-  after.projects.all_changes(before.projects, (id, old_project, new_project) => {
-    now = new_project else return true
-    was = old_project else Project { name: now.name, review: Review() }
-    outcomes = after.outcomes(id, was.decision_count, now.decision_count) else return false
-    was.decision_count <= now.decision_count and rule(outcomes, was.review, now.review)
+// Notices and marks.
+
+inline fn notices_stay(before: State, after: State) -> Bool {
+  after.board.notices.all_old_rows(before.board.notices, _ => false)
+    and after.board.approved_inputs.all_old_rows(before.board.approved_inputs, _ => false)
+}
+
+inline fn decisions_are_announced(before: State, after: State) -> Bool {
+  after.projects.all_changes(before.projects, (id, _, _) => {
+    after.decision_count(id) == before.decision_count(id)
+      or after.decision_count(id) == after.board.followed(id)
+  })
+    and after.board.progress.all_changes(before.board.progress, (id, _, _) => {
+      before.board.followed(id) <= after.board.followed(id) <= after.decision_count(id)
+    })
+}
+
+inline fn marks_only_rise(before: State, after: State, tx: Tx) -> Bool {
+  after.marks.all_changes(before.marks, ((id, name), was, mark) => {
+    now = mark else return false
+    name == tx.user_id
+      and before.roles.get((id, name)) == :installer
+      and now.through > (was?.through else 0)
+      and before.board.notices.has((id, now.through))
+      and now.at == tx.now
   })
 }
