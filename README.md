@@ -1,57 +1,132 @@
 # Duct design approval service
 
-An HTTP service for reviewing ventilation duct designs. Engineers submit a design, reviewers approve
-it from the rooms up, and installers read what's approved. Nothing is approved unless its air
-balances, and a change withdraws the approvals that depended on it. Reviewers can ask what changed,
-and installers get notices of when to stop and when to resume.
+This is an HTTP service for reviewing a building's ventilation ducts before they're installed.
+Engineers submit a design, reviewers approve it piece by piece from the rooms up, and installers read
+what has been approved. Nothing is approved unless its air balances, and a change withdraws the
+approvals that depended on it. Reviewers can ask what changed, and installers get notices of when to
+stop work and when to resume.
 
 ## Running it
 
-    stet build
-    export ADMIN_TOKEN=$(od -An -N24 -tx1 /dev/urandom | tr -d ' \n')
-    tmp/main &
+Build the service, and start it with a secret token for its administrator.
 
-It listens on `HOST`:`PORT` (127.0.0.1:8080), and keeps its data in the folder `DATA` (data).
-`ADMIN_TOKEN` has to be 16 to 2,048 bytes of UTF-8, with no control character, such as a newline, and
-no space at either end. Otherwise the service exits with 2, before it touches any data. Once it has
-printed "ready", in the same shell:
+```sh
+stet build
+export ADMIN_TOKEN=$(od -An -N24 -tx1 /dev/urandom | tr -d ' \n')
+tmp/main 2>service.log &
+```
 
-    api() { curl -s -X "$2" "127.0.0.1:8080$3" -H "Authorization: Bearer $1" ${4:+--json "$4"}; }
-    field() { python3 -c "import json, sys; print(json.load(sys.stdin)['$1'])"; }
+It prints "ready" once it's listening on `HOST`:`PORT` (127.0.0.1:8080), and keeps its data in the
+folder `DATA` (data). `ADMIN_TOKEN` has to be 16 to 2,048 bytes of UTF-8, with no control character,
+such as a newline, and no space at either end. Otherwise the service says why in its log, and exits
+with 2 before it touches any data.
 
-    ann=$(api $ADMIN_TOKEN POST /users '{"name": "ann"}' | field token)
-    rita=$(api $ADMIN_TOKEN POST /users '{"name": "rita"}' | field token)
-    p=/projects/$(api $ADMIN_TOKEN POST /projects '{"name": "Flat", "tolerance": 0.5}' | field id)
-    api $ADMIN_TOKEN PUT $p/members/ann '{"role": "engineer"}'
-    api $ADMIN_TOKEN PUT $p/members/rita '{"role": "reviewer"}'
+## From a design to the building site
 
-    api $ann POST $p/revisions '{
-      "based_on": 0,
-      "nodes": {
-        "fan": {"kind": "fan", "branch": "main"},
-        "bedroom": {"kind": "room"},
-        "bathroom": {"kind": "room", "note": "no window"}
-      },
-      "airflows": {
-        "intake": {"kind": "supply", "from": "outdoors", "to": "fan", "flow": 30},
-        "grille": {"kind": "supply", "from": "fan", "to": "bedroom", "flow": 30},
-        "door": {"kind": "transfer", "from": "bedroom", "to": "bathroom", "flow": 30},
-        "vent": {"kind": "extract", "from": "bathroom", "to": "outdoors", "flow": 25}
-      }}'
+This example needs bash, curl 7.82 or later, and Python. Run it in the same shell, on a service that
+has no data yet. Each block of commands is followed by what it prints, though your times will differ.
 
-    api $rita POST $p/approvals '{"piece": "room:bedroom", "revision": 1}'
-    api $rita POST $p/approvals '{"piece": "room:bathroom", "revision": 1}'
-    api $ann GET $p/approved
+The administrator adds an engineer, a reviewer and an installer to a project, in which air in and air
+out may differ by 0.5 litres per second. This step prints nothing.
 
-The bedroom is approved, and the bathroom gets 409:
+```sh
+api() {  # The arguments are a token, a method, a path and any body.
+  curl -s --retry 5 --retry-connrefused -X "$2" "127.0.0.1:${PORT:-8080}$3" \
+    -H "Authorization: Bearer $1" ${4:+--json "$4"} | awk 1
+}
+field() { python3 -c "import json, sys; print(json.load(sys.stdin)['$1'])"; }
 
-    {"error":"unbalanced","message":"air in doesn't match air out","tolerance":0.50,"imbalances":[{"node":"bathroom","air_in":30.00,"air_out":25.00,"difference":5.00}]}
+ann=$(api $ADMIN_TOKEN POST /users '{"name": "ann"}' | field token)
+rita=$(api $ADMIN_TOKEN POST /users '{"name": "rita"}' | field token)
+ivy=$(api $ADMIN_TOKEN POST /users '{"name": "ivy"}' | field token)
+p=/projects/$(api $ADMIN_TOKEN POST /projects '{"name": "Flat", "tolerance": 0.5}' | field id)
+api $ADMIN_TOKEN PUT $p/members/ann '{"role": "engineer"}'
+api $ADMIN_TOKEN PUT $p/members/rita '{"role": "reviewer"}'
+api $ADMIN_TOKEN PUT $p/members/ivy '{"role": "installer"}'
+```
 
-The first start on data from before there were notices works them out from each project's history,
-before it prints "ready", and needs room on the disk to save them. An older build refuses the data
-after that, so take a copy first if you may have to go back. A build from before `…/copies` refuses
-the data once a design has been copied. The first start on data from before `…/pieces` showed
-rejections reads every decision once, to index them.
+Ann submits a flat. A fan blows 30 L/s into the bedroom, and that air passes under a door to the
+bathroom, but she has the vent draw out only 25. The draft is saved, with a warning.
+
+```sh
+flat() {  # The arguments are the revision that this one is based on, and the vent's flow.
+  echo '{
+    "based_on": '$1',
+    "nodes": {
+      "fan": {"kind": "fan", "branch": "main"},
+      "bedroom": {"kind": "room"},
+      "bathroom": {"kind": "room", "note": "no window"}
+    },
+    "airflows": {
+      "intake": {"kind": "supply", "from": "outdoors", "to": "fan", "flow": 30},
+      "grille": {"kind": "supply", "from": "fan", "to": "bedroom", "flow": 30},
+      "door": {"kind": "transfer", "from": "bedroom", "to": "bathroom", "flow": 30},
+      "vent": {"kind": "extract", "from": "bathroom", "to": "outdoors", "flow": '$2'}
+    }}'
+}
+
+api $ann POST $p/revisions "$(flat 0 25)"
+```
+```text
+{"revision":1,"withdrawn":[],"imbalances":[{"node":"bathroom","air_in":30.00,"air_out":25.00,"difference":5.00}]}
+```
+
+Rita approves the bedroom. The bathroom is refused with 409, which says where the air is out and by
+how much.
+
+```sh
+api $rita POST $p/approvals '{"piece": "room:bedroom", "revision": 1}'
+api $rita POST $p/approvals '{"piece": "room:bathroom", "revision": 1}'
+```
+```text
+{"number":1,"piece":"room:bedroom","verdict":"approved","revision":1,"by":"rita","at":"2027-01-07T10:32:07.437Z"}
+{"error":"unbalanced","message":"air in doesn't match air out","tolerance":0.50,"imbalances":[{"node":"bathroom","air_in":30.00,"air_out":25.00,"difference":5.00}]}
+```
+
+Ann mends the vent. The bedroom doesn't depend on it, so that approval stands, and Rita approves the
+rest: the bathroom, the fan's branch and then the whole system.
+
+```sh
+api $ann POST $p/revisions "$(flat 1 30)"
+api $rita POST $p/approvals '{"piece": "room:bathroom", "revision": 2}'
+api $rita POST $p/approvals '{"piece": "branch:main", "revision": 2}'
+api $rita POST $p/approvals '{"piece": "system", "revision": 2}'
+```
+```text
+{"revision":2,"withdrawn":[],"imbalances":[]}
+{"number":2,"piece":"room:bathroom","verdict":"approved","revision":2,"by":"rita","at":"2027-01-07T10:32:07.467Z"}
+{"number":3,"piece":"branch:main","verdict":"approved","revision":2,"by":"rita","at":"2027-01-07T10:32:07.476Z"}
+{"number":4,"piece":"system","verdict":"approved","revision":2,"by":"rita","at":"2027-01-07T10:32:07.487Z"}
+```
+
+Ivy, the installer, reads the approvals and the part of the design that they cover, which is now all
+of it.
+
+```sh
+api $ivy GET $p/approved
+```
+```text
+{"approvals":{"room:bedroom":{"by":"rita","revision":1,"at":"2027-01-07T10:32:07.437Z"},"room:bathroom":{"by":"rita","revision":2,"at":"2027-01-07T10:32:07.467Z"},"branch:main":{"by":"rita","revision":2,"at":"2027-01-07T10:32:07.476Z"},"system":{"by":"rita","revision":2,"at":"2027-01-07T10:32:07.487Z"}},"nodes":{"bathroom":{"kind":"room","note":"no window"},"bedroom":{"kind":"room"},"fan":{"kind":"fan","branch":"main"}},"airflows":{"door":{"kind":"transfer","from":"bedroom","to":"bathroom","flow":30.00},"grille":{"kind":"supply","from":"fan","to":"bedroom","flow":30.00},"intake":{"kind":"supply","from":"outdoors","to":"fan","flow":30.00},"vent":{"kind":"extract","from":"bathroom","to":"outdoors","flow":30.00}}}
+```
+
+Later, Ann changes the vent again. That withdraws the approvals of the bathroom and the system. Ivy
+gets a `stop` notice for the bathroom, which shows it as it was approved, and nothing of the new draft.
+
+```sh
+api $ann POST $p/revisions "$(flat 2 30.4)"
+api $ivy GET $p/notices
+```
+```text
+{"revision":3,"withdrawn":["room:bathroom","system"],"imbalances":[]}
+{"items":[{"number":1,"kind":"stop","piece":"room:bathroom","at":"2027-01-07T10:32:07.509Z","approved_on":2,"nodes":{"bathroom":{"kind":"room","note":"no window"}},"airflows":{"door":{"kind":"transfer","from":"bedroom","to":"bathroom","flow":30.00},"vent":{"kind":"extract","from":"bathroom","to":"outdoors","flow":30.00}}}],"next":null}
+```
+
+Ivy will get a `resume` notice once Rita approves the bathroom again. When you've finished, stop the
+service.
+
+```sh
+kill $!
+```
 
 ## Designs
 
@@ -76,7 +151,8 @@ extracts from none. Nor can it be `supply` in the same place in a run of extract
 | `system` | the whole design | every room and branch |
 
 A piece *covers* itself and all that it builds on, however indirectly. A design may have 5,000 nodes
-and 10,000 airflows, in a request of up to 8 MiB. Names may take 64 bytes, and a `note` 200.
+and 10,000 airflows, in a request of up to 8 MiB. Names may take 64 bytes, a `note` 200, and a
+decision's `comment` 2,000.
 
 ## Routes
 
@@ -103,13 +179,13 @@ Each needs `Authorization: Bearer TOKEN`, apart from `GET /healthz`. Here `…` 
 | `GET /projects`, `GET …` | any member | Their projects, or one with its tolerance and members. All but installers get its latest `revision` |
 | `GET …/approved` | any member | The standing approvals, with their nodes and airflows |
 
-The administrator may read everything. A list has `items` and `next`, and takes `?from=NEXT&limit=N`.
-A write may have an `idempotency-key` header, which makes it safe to retry.
+The administrator may read everything. A list has `items` and `next`, and takes `?from=NEXT&limit=N`,
+where N is from 1 to 200, and is 50 if it's left out. A write may have an `idempotency-key` header, which makes it safe to retry.
 
 An approval is refused with the first of these that applies: 403 `wrong_role`, 403 `own_work`,
 409 `outdated_revision`, 404 `no_such_piece`, 409 `already_approved`, 422 `invalid_design`,
 409 `unbalanced` and 409 `waiting_for_approvals`. A design whose parts don't fit together gets 422,
-with its `faults`. If an earlier build saved one, so does approving its branches or its system.
+with its `faults`.
 
 A piece's `rejection` is the `{by, revision, at, comment}` of its newest one, or null if it has none or
 has been approved since. No revision clears it, even if the piece goes and comes back. A piece that
@@ -156,8 +232,6 @@ and changes, so go by `next`.
 - Timing can show an installer roughly how large a draft is.
 - A duct's kind is trusted where supply and extract meet, and a wrong one there can leave rooms out
   of what a branch covers. So a heat recovery unit is best drawn as two fans.
-- An approval that an earlier build gave to a branch or system of a faulty design still stands, though
-  it may leave rooms out. It goes only as any other does, by a change or a rejection.
 - A design that's sent again by hand carries no authors, even if it's then copied with no change.
 - A mistaken copy bars its authors from approving in that project for good.
 - Whoever may read a draft may copy it into a project where they're an engineer.
@@ -243,3 +317,17 @@ largest design.
 The proofs go by each airflow's kind to say what a branch builds on, and refusing a wrong kind is
 only tested. The slow model starts from a house, an office or nothing, and adds, removes, converts and
 annotates nodes and airflows. It also copies earlier revisions, and another project's.
+
+## Data from an older build
+
+A new installation can skip this section.
+
+- The first start on data from before there were notices works them out from each project's history,
+  before it prints "ready", and needs room on the disk to save them. An older build refuses the data
+  after that, so take a copy first if you may have to go back.
+- A build from before `…/copies` refuses the data once a design has been copied.
+- The first start on data from before `…/pieces` showed rejections reads every decision once, to index
+  them.
+- If an earlier build saved a design that has a fault, approving its branches or its system gets 422,
+  with its `faults`. An approval that such a build gave to one of them still stands, though it may
+  leave rooms out. It goes only as any other does, by a change or a rejection.
