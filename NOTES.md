@@ -63,7 +63,7 @@
 ### Refusals and repeats
 - Submitting a design, acknowledging and `…/changes` check the caller's role first, so 403 and 404
   come before 400. A list's query, and the body of a decision or a copy, are checked before the role.
-  A body that's over the limit gets 413 before a member's role is checked.
+  A body that's over the limit gets 413 before the caller's role in the project is checked.
 - A number in a body that's too large for 64 bits gets 400, even a `through`. Any text is a
   well-formed `project` to copy from.
 - A repeated write gets 409 `already_done`, and not its first reply, if that had a token or was very

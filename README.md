@@ -239,84 +239,126 @@ and changes, so go by `next`.
 - A journal that's cut short after a crash loses its last writes, with only a warning.
 - A `from` that no page gave may get the first page.
 
-## What's proved, and what isn't
+## What's proved, and what's only tested
 
-**Proved of what every route does to the stored data,** trusting the store to keep what it's given:
-- Air balances, within the tolerance, at every node that a standing approval covers, and all that
-  the piece builds on is approved too.
-- No branch or system gets a new approval while the latest design has a fault, whichever build saved
-  it. Finding the faults is only tested.
-- A new revision withdraws exactly the approvals that cover a piece whose inputs it changed. A
-  rejection withdraws exactly those that cover the rejected piece. Nothing else withdraws one.
-- Whoever saves a revision is an author of that project for good, and approves nothing in it from then
-  on. A design that's submitted by hand to another project doesn't bring its authors along.
-- Every approval is given on the latest revision. That a request which names an older one is refused,
-  and not taken to mean the latest, is only tested.
-- Only a project's reviewers approve or reject, and only its engineers change nodes and airflows.
-- A new rejection has a comment that isn't only white space.
-- Only the administrator changes users and roles, adds a project or sets a tolerance. Only they and a
-  project's engineers make a revision.
-- Each approval that's given or withdrawn is stored as one decision, in the same write, and none is
-  stored that didn't happen. A withdrawal's `built_on` is a piece directly under it that was
-  withdrawn with it. With no `built_on`, the piece itself was changed or rejected.
-- Revisions and decisions are numbered without gaps, and say who really made them and when. Once
+`stet prove --thorough` checks the proofs, and `stet test --thorough --scripts` runs the tests. The
+rules below are numbered as in NOTES.md, and each part of one has one of three labels.
+
+- *Proved of every route* means that it holds of whatever any route does to the stored data, trusting
+  the store to keep what it's given. That doesn't say that a request is accepted, that what's saved is
+  what was sent, or that the reply is true.
+- *Proved of a function* means that it holds of a function that the routes call. That doesn't say that
+  each route calls the right one, with the real caller and the right values, or turns its answer into
+  the right JSON.
+- *Only tested* means that there's no proof of it.
+
+What the first two leave out is only tested too, mostly against a slow, simple model of the rules. The
+model starts from a house, an office or nothing, and adds, removes, converts and annotates nodes and
+airflows. It also copies earlier revisions, and another project's.
+
+**1. Nothing is approved unless its air balances.**
+- *Proved of every route:* Air balances, within the tolerance, at every node that a standing approval
+  covers.
+- *Proved of a function:* A refusal for imbalance lists every covered node that's out, and no other,
+  with its true figures.
+
+**2. Approvals build on each other.**
+- *Proved of every route:* All that an approved piece builds on is approved too.
+- *Proved of a function:* A piece that meets the conditions is always approved. Otherwise the refusal
+  is the first that applies, from `own_work` on, in the order under Routes. `waiting_for` has just the
+  unapproved pieces that it builds on directly.
+- *Only tested:* A duct of the wrong kind is refused. The proofs go by each airflow's kind to say what
+  a branch builds on.
+
+**3. A change withdraws the approvals that depended on it, and no others.**
+- *Proved of every route:* A new revision withdraws exactly the approvals that cover a piece whose
+  inputs it changed. A rejection withdraws exactly those that cover the rejected piece. Nothing else
+  withdraws one.
+
+**4. Nobody approves their own work, or an outdated revision.**
+- *Proved of every route:* Whoever saves a revision is an author of that project for good, and approves
+  nothing in it from then on. Every approval is given on the latest revision.
+- *Proved of a function:* A copy that makes a revision adds just these authors: its caller, whoever
+  saved the source's revisions from 1 to the named one, and any authors that earlier copies brought
+  into those. A design that's submitted by hand to another project is outside this rule.
+- *Only tested:* A request that names an older revision is refused, and isn't taken to mean the latest.
+
+**5. The history is complete and true.**
+- *Proved of every route:* Each approval that's given or withdrawn is stored as one decision, in the
+  same write, and none is stored that didn't happen. A withdrawal's `built_on` is a piece directly
+  under it that was withdrawn with it. With no `built_on`, the piece itself was changed or rejected.
+  Revisions and decisions are numbered without gaps, and say who really made them and when. Once
   stored, they're never changed or removed.
-- A write that revises one project changes no other project's designs, latest revision, authors or
-  approvals, and nobody's role or mark. That it adds no notice or rejection there is only tested.
-- A notice, and the inputs that it shows, are never changed or removed.
-- An installer's mark only rises, to the number of a notice, and only they can raise it.
+- *Only tested:* The data survives a crash or a full disk.
 
-These don't say that a request is accepted, that what's saved is what was sent, or that the reply is
-true. Those are tested, against a slow, simple model of the rules.
+**6. Each role does only its own job.**
+- *Proved of every route:* Only a project's reviewers approve or reject, and only its engineers change
+  nodes and airflows. Only the administrator changes users and roles, adds a project or sets a
+  tolerance. Only they and a project's engineers make a revision.
+- *Proved of a function:* The check for reading, revising, deciding or acknowledging passes the roles
+  that are listed under Routes, and no others.
+- *Only tested:* Signing in finds the right caller, and an unusable `ADMIN_TOKEN` is refused.
 
-**Proved of the functions that the routes call.** That each route calls the right one, with the right
-values, and turns its answer into the right JSON, is only tested:
-- A piece that meets the conditions is always approved. Otherwise the refusal is the first that
-  applies, from `own_work` on, in the order above. One for imbalance lists every covered node that's
-  out, and no other, with its true figures. `waiting_for` has just the unapproved pieces that it
-  builds on directly. That an approval's 422 lists the faults that submitting gets is only tested.
-- After a copy that's accepted, the project's latest design has exactly the named revision's nodes and
-  airflows, and the project keeps its own tolerance. The caller is an engineer or a reviewer of the
-  source. That a valid copy is accepted, and the order of the refusals, are only tested.
-- A copy that makes a revision adds just these authors: its caller, whoever saved the source's
-  revisions from 1 to the named one, and any authors that earlier copies brought into those.
-- `…/approved` has the nodes of the approved pieces, their airflows, and no others.
-- The check for reading, revising, deciding or acknowledging passes the roles that are listed above,
-  and no others.
-- A list of changes has every difference between its two sides, with true values, and nothing else.
-  Each side has just the inputs that are described above. Choosing the two revisions, the list's
-  order, and that it has no repeats, are only tested.
-- The right notices are worked out for a decision: one `stop` when a room or branch is withdrawn, one
-  `resume` when it's approved again, and none the first time. They have the decision's time. Approving
-  the system gives only `removed` notices, and which pieces get one is only tested. So is that
-  installers get each of these notices, once, in order, and no others.
-- A notice shows only its piece's own inputs, which are set aside when the piece is approved. That
-  they're taken from the approved revision, and never from a draft, is only tested.
+**7. Installers see nothing of unapproved work, and outsiders see nothing.**
+- *Proved of a function,* for each GET and its refusals:
+  - An outsider of a project is refused in the same way whatever is stored, and whether or not the
+    project exists.
+  - Notices aside, an installer gets the same JSON whatever the unapproved work is. An approval has its
+    revision's number, which does tell how many revisions came before it.
+  - `…/approved` has the nodes of the approved pieces, their airflows, and no others.
+  - A project's list of notices has only that project's. Each shows only its piece's own inputs, which
+    are set aside when the piece is approved.
+  - Someone's list of projects doesn't change with the work in one where they're an installer or an
+    outsider.
+  - The server has no other GET than those that src/privacy.stet lists.
+- *Only tested:* A notice's inputs are taken from the approved revision, and never from a draft. The
+  order and pages of notices give nothing away, and nor do headers or the replies to writes. A member's
+  replies show nothing of another project, such as who its members are. The tests of what's given away
+  run the same requests with and without the hidden work, and compare all that an installer or an
+  outsider is sent. Nothing checks how long a reply takes.
 
-**Proved of who can learn what from a GET,** refusals included:
-- An outsider of a project is refused in the same way whatever is stored, and whether or not the
-  project exists.
-- Notices aside, an installer gets the same JSON whatever the unapproved work is. An approval has its
-  revision's number, which does tell how many revisions came before it.
-- A project's list of notices has only that project's, each with the inputs that were set aside for it.
-  That their order and pages give nothing away is only tested.
-- Someone's list of projects doesn't change with the work in one where they're an installer or an
-  outsider.
-- The server has no other GET than those in src/privacy.stet, where these proofs are.
+**8. Each withdrawal has one `stop`, and each approval after it has one `resume`.**
+- *Proved of every route:* A notice, and the inputs that it shows, are never changed or removed.
+- *Proved of a function:* The right notices are worked out for a decision: one `stop` when a room or
+  branch is withdrawn, one `resume` when it's approved again, and none the first time. They have the
+  decision's time. Approving the system gives only `removed` notices.
+- *Only tested:* The right pieces get a `removed`. Installers get each notice once, in order, and no
+  others. Projects that are older than notices get theirs.
 
-These trust each route to call the function that the proof is about, with the real caller. They don't
-cover headers, the replies to writes, or whether a member's replies could show something of another
-project, such as who its members are. Those are left to tests, which run the same requests with and
-without the hidden work, and compare all that an installer or an outsider is sent. Nothing checks how
-long a reply takes.
+**9. A list of changes has every difference, and nothing else.**
+- *Proved of a function:* The list has every difference between its two sides, with true values, and
+  nothing else. Each side has just the inputs that are described under Changes and notices.
+- *Only tested:* The right two revisions are compared, and the list is in order and has no repeats.
 
-**Only tested:** finding a design's faults, surviving a crash or a full disk, checking `ADMIN_TOKEN`,
-signing in, that a refused request changes nothing, which refusals come before 400, paging, the
-rejections in `…/pieces`, unread notices, the list of marks, the notices of older projects, and the
-largest design.
-The proofs go by each airflow's kind to say what a branch builds on, and refusing a wrong kind is
-only tested. The slow model starts from a house, an office or nothing, and adds, removes, converts and
-annotates nodes and airflows. It also copies earlier revisions, and another project's.
+**10. Only an installer raises their own mark.**
+- *Proved of every route:* An installer's mark only rises, to the number of a notice, and only they can
+  raise it.
+- *Only tested:* The unread notices and the list of marks are right.
+
+**11. A copy has exactly what was named.**
+- *Proved of a function:* After a copy that's accepted, the project's latest design has exactly the
+  named revision's nodes and airflows, and the project keeps its own tolerance. The caller is an
+  engineer or a reviewer of the source.
+- *Only tested:* A valid copy is accepted, and the refusals come in the order under Copies.
+
+**12. A revision or a copy leaves other projects alone.**
+- *Proved of every route:* A write that revises one project changes no other project's designs, latest
+  revision, authors or approvals, and nobody's role or mark.
+- *Only tested:* It adds no notice or rejection to another project.
+
+**13. No branch or system of a faulty design is approved.**
+- *Proved of every route:* No branch or system gets a new approval while the latest design has a fault,
+  whichever build saved it.
+- *Only tested:* The faults are found, and an approval's 422 lists those that submitting gets.
+
+**14. A rejection is shown until its piece is approved.**
+- *Proved of every route:* A new rejection has a comment that isn't only white space.
+- *Only tested:* `…/pieces` shows the right rejections.
+
+**15. A refused request changes nothing.**
+- *Only tested:* All of this rule is left to tests.
+
+Paging, which refusals come before 400, the largest design and this page's example are only tested too.
 
 ## Data from an older build
 
