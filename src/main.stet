@@ -1,14 +1,26 @@
 // An HTTP service for reviewing ventilation duct designs. NOTES.md lists the rules that must always
 // hold, and README.md says what checks each.
 //
-// - design, faults, balance, pieces, coverage, changed_pieces, inputs, changes, name_order and
-//   review are the rules, as pure functions.
-// - state has the stored data, and what every change to it has to keep true. board has its notices,
-//   and backlog posts those of projects that are older than notices.
-// - access says who may do what, and users, projects, revisions, decisions, status, notices and
-//   acknowledgements are the routes. refusals has the replies that they share. administrator reads
-//   and checks ADMIN_TOKEN.
+// The rules, as pure functions:
+// - design is the network, faults finds what makes one meaningless, and balance adds up its air.
+// - pieces divides it for approval, and coverage says what each piece covers, using search.
+// - changed_pieces finds the pieces that a revision changes, and review keeps the approvals.
+// - inputs cuts out part of a design, changes lists how two such parts differ, and name_order sorts
+//   one for installers.
+//
+// The stored data:
+// - state has the tables. state/ reads and adds to them, and state/rules has what every change has
+//   to keep true.
+// - board has the notices, and backlog posts those of projects that are older than notices.
+//
+// The server:
+// - users, projects, revisions, decisions, status, notices and acknowledgements are the routes.
+//   They share refusals and paging.
+// - access says who may do what, and administrator reads and checks ADMIN_TOKEN.
 // - privacy proves that no GET gives a project away to an outsider, or its drafts to an installer.
+//
+// A module's tests are beside it, and scenes/ tests the whole server, with a file for each subject.
+// model.tests is the slow model, and samples.tests and edits.tests make designs for the tests.
 
 import cores
 import settings
