@@ -180,7 +180,8 @@ Each needs `Authorization: Bearer TOKEN`, apart from `GET /healthz`. Here `…` 
 | `GET …/approved` | any member | The standing approvals, with their nodes and airflows |
 
 The administrator may read everything. A list has `items` and `next`, and takes `?from=NEXT&limit=N`,
-where N is from 1 to 200, and is 50 if it's left out. A write may have an `idempotency-key` header, which makes it safe to retry.
+where N is from 1 to 200, and is 50 if it's left out. A write may have an `idempotency-key` header,
+which makes it safe to retry.
 
 An approval is refused with the first of these that applies: 403 `wrong_role`, 403 `own_work`,
 409 `outdated_revision`, 404 `no_such_piece`, 409 `already_approved`, 422 `invalid_design`,
